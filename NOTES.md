@@ -1,0 +1,16 @@
+# Notes
+
+## Open questions
+- **Is "the value on screen" the last frame's, or the one for the moment of the change?** We take
+  the moment of the change, as CSS does, so that the frame rate never alters an animation.
+- **Should a hold wait for a frame to be drawn?** We count it from the press. So an app that stalls
+  for longer than the hold and the leaving together never shows that press.
+
+## What must always hold
+1. Once settled, each property exactly equals the value from the highest active state that sets it,
+   or its base value.
+2. An interrupted transition continues from the value on screen.
+3. A property whose target didn't change is never restarted.
+4. However brief a press is, it stays active for its whole hold, and then lets go.
+5. A transition that reverses midway is shortened, and none takes longer than its timing.
+6. An app that draws only when it's asked to misses nothing, and is left alone in the end.
