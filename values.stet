@@ -1,0 +1,49 @@
+// What a property can hold, and what lies between two such values.
+
+import colors { Color }
+
+// An infinity or a NaN has no way to or from any other number.
+pub type Number = F64 where it.is_finite()
+
+// A part of a whole, such as how far a transition has come.
+pub type Fraction = F64 where 0.0 <= it <= 1.0
+
+pub type Value = number(Number) | color(Color)
+
+pub fn Value.is_same_kind(self, other: Value) -> Bool {
+  (self is :number(_)) == (other is :number(_))
+}
+
+// Returns the value that's part of the way from one value to another.
+pub fn mix(from: Value, to: Value, progress: Fraction) -> Value {
+  require from.is_same_kind(to)
+
+  match (from, to) {
+    (:number(a), :number(b)) => :number(mix_numbers(a, b, progress))
+    (:color(a), :color(b)) => :color(mix_colors(a, b, progress))
+    else => panic("a number can't be mixed with a color")
+  }
+}
+
+fn mix_numbers(from: Number, to: Number, progress: Fraction) -> Number {
+  // This form can't overflow as `to - from` can, but rounding may carry it just past an end.
+  (from * (1.0 - progress) + to * progress).clamp(min(from, to), max(from, to))
+}
+
+// Each color counts by how opaque it is, as in CSS. Otherwise a fade from transparent black would
+// pass through gray.
+fn mix_colors(from: Color, to: Color, progress: Fraction) -> Color {
+  from_weight = F64(from.alpha()) * (1.0 - progress)
+  to_weight = F64(to.alpha()) * progress
+  alpha = from_weight + to_weight
+  share = if alpha > 0.0 { to_weight / alpha } else { progress }
+
+  red = mix_channels(from.red(), to.red(), share)
+  green = mix_channels(from.green(), to.green(), share)
+  blue = mix_channels(from.blue(), to.blue(), share)
+  colors.rgb(red, green, blue).with_alpha(mix_channels(from.alpha(), to.alpha(), progress))
+}
+
+fn mix_channels(from: u8, to: u8, progress: F64) -> u8 {
+  u8((F64(from) + (F64(to) - F64(from)) * progress).round().to_int_clamped(0, 255))
+}

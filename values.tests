@@ -1,0 +1,24 @@
+fn color(css: Str) -> Value { :color(colors.parse(css) else panic("not a color")) }
+
+expect mix(:number(10.0), :number(20.0), 0.25) == :number(12.5)
+expect mix(color("#000000"), color("#ff8040"), 0.5) == color("#804020")
+
+test "the most distant numbers can be mixed" {
+  expect mix(:number(-F64.max_value()), :number(F64.max_value()), 0.5) == :number(0.0)
+}
+
+test "a fade from transparent keeps its hue" {
+  expect mix(color("transparent"), color("#ff8000"), 0.5) == color("#ff800080")
+  expect mix(color("#ff8000"), color("transparent"), 0.75) == color("#ff800040")
+}
+
+test "a mix of numbers stays between its ends" (from: Number, to: Number, progress: Fraction) {
+  expect min(from, to) <= mix_numbers(from, to, progress) <= max(from, to)
+  expect mix_numbers(from, to, 0.0) == from and mix_numbers(from, to, 1.0) == to
+}
+
+test "a mix of colors starts and ends exactly" (a: [u8; 4], b: [u8; 4]) {
+  from = colors.rgb(a[0], a[1], a[2]).with_alpha(a[3])
+  to = colors.rgb(b[0], b[1], b[2]).with_alpha(b[3])
+  expect mix_colors(from, to, 0.0) == from and mix_colors(from, to, 1.0) == to
+}
