@@ -1,0 +1,37 @@
+// One property's way to its target. It knows nothing of states.
+
+import ./timings { Timing }
+import ./values { Value }
+
+// A value is worked out from the time alone, so the frame rate has no effect on it.
+pub type Transition { from: Value, pub readonly target: Value, started: Duration, timing: Timing }
+  where from.is_same_kind(target)
+
+pub fn Transition.at_rest(value: Value, now: Duration) -> Transition {
+  Transition { from: value, target: value, started: now, timing: Timing(0ms) }
+}
+
+pub fn Transition.is_over(self, now: Duration) -> Bool { now - @started >= @timing.duration }
+
+pub fn Transition.value_at(self, now: Duration) -> Value {
+  // Both ends are returned as they are, since arithmetic might round them.
+  if @is_over(now) { return @target }
+  if now <= @started { return @from }
+
+  time = F64((now - @started).micros()) / F64(@timing.duration.micros())
+  values.mix(@from, @target, @timing.easing.progress(time))
+}
+
+// Heads for a target from wherever the value is now. If it's the same target, nothing changes.
+pub fn Transition.head_for(edit self, target: Value, timing: Timing, now: Duration) {
+  require target.is_same_kind(@target)
+
+  if target == @target { return }
+
+  from = @value_at(now)
+  self = if from == target {
+    Transition.at_rest(target, now)
+  } else {
+    Transition { from, target, started: now, timing }
+  }
+}

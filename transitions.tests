@@ -1,0 +1,40 @@
+const steady = Timing(100ms, :linear)
+
+// Goes from 0 to 100, between 0ms and 100ms.
+fn rising() -> Transition {
+  var transition = Transition.at_rest(:number(0.0), 0ms)
+  transition.head_for(:number(100.0), steady, 0ms)
+  transition
+}
+
+test "it runs from its start to its target, and stays there" {
+  expect rising().value_at(0ms) == :number(0.0)
+  expect rising().value_at(25ms) == :number(25.0)
+  expect rising().value_at(1h) == :number(100.0)
+  expect rising().is_over(100ms) and not rising().is_over(100ms - 1us)
+}
+
+test "an interruption continues from the current value" {
+  var transition = rising()
+  transition.head_for(:number(250.0), steady, 50ms)
+  expect transition.value_at(50ms) == :number(50.0)
+  expect transition.value_at(100ms) == :number(150.0)
+}
+
+test "the same target doesn't restart it, even with another timing" {
+  var transition = rising()
+  transition.head_for(:number(100.0), Timing(5s), 50ms)
+  expect transition == rising()
+}
+
+test "a timing of no length arrives at once" {
+  var transition = rising()
+  transition.head_for(:number(7.0), Timing(0ms), 50ms)
+  expect transition.value_at(50ms) == :number(7.0) and transition.is_over(50ms)
+}
+
+test "it stops if it's already at its new target" {
+  var transition = rising()
+  transition.head_for(:number(50.0), steady, 50ms)
+  expect transition.is_over(50ms)
+}
