@@ -1,0 +1,104 @@
+// What a designer declares, and which state wins each property. States and properties are the
+// caller's own types: usually two variants, or else Text.
+
+import ./timings { Timing }
+import ./values { Value }
+
+// What one state does to a control.
+pub data Layer<State: Key + Copy + Owned, Property: Key + Copy + Owned> {
+  state: State,
+  sets: List<(Property, Value)>,
+  enter: Timing,
+  leave: Timing,
+}
+
+// The lists are frozen, so that any number of controls can share them.
+pub type Design<State: Key + Copy + Owned, Property: Key + Copy + Owned> {
+  pub readonly base: Frozen<List<(Property, Value)>>,
+  pub readonly layers: Frozen<List<Layer<State, Property>>>,
+}
+
+pub type DesignError<State: Key + Copy + Owned, Property: Key + Copy + Owned> =
+  | repeated_base(Property)
+  | repeated_state(State)
+  | repeated_property(State, Property)
+  | no_base(State, Property)
+  | wrong_kind(State, Property)
+
+DesignError<State: Shown, Property: Shown> is Shown {
+  fn text(self) -> Text {
+    match self {
+      :repeated_base(property) => "{property} has two base values"
+      :repeated_state(state) => "{state} has two layers"
+      :repeated_property(state, property) => "{state} sets {property} twice"
+      :no_base(state, property) => "{state} sets {property}, which has no base value"
+      :wrong_kind(state, property) =>
+        "{state} sets {property} to another kind of value than its base"
+    }
+  }
+}
+
+// `base` has each property's value for when no active state sets it. `layers` go from the lowest
+// priority to the highest.
+pub fn Design.new(
+  base: [(Property, Value)],
+  layers: [Layer<State, Property>],
+) -> Design<State, Property> fails DesignError<State, Property> {
+  for index, (property, _) in base {
+    if value_in(base[..index], property) is not none { fail :repeated_base(property) }
+  }
+
+  for index, layer in layers {
+    if layers[..index].any(lower => lower.state == layer.state) {
+      fail :repeated_state(layer.state)
+    }
+
+    layer.check_against(base)
+  }
+
+  Design { base: Frozen.of(copy base), layers: Frozen.of(copy layers) }
+}
+
+fn Layer.check_against(self, base: [(Property, Value)]) fails DesignError<State, Property> {
+  for index, (property, value) in @sets {
+    if value_in(@sets[..index], property) is not none { fail :repeated_property(@state, property) }
+    base_value = value_in(base, property) else fail :no_base(@state, property)
+    if not value.is_same_kind(base_value) { fail :wrong_kind(@state, property) }
+  }
+}
+
+pub fn value_in<Property: Key + Copy + Owned>(
+  settings: [(Property, Value)],
+  property: Property,
+) -> Value? {
+  (_, value) = try settings.first_where(setting => setting.0 == property)
+  value
+}
+
+// A property's target, and the position of the layer that it's from. A base value has no layer.
+pub data Winner { layer: Size?, value: Value }
+
+// Decides the property at this position in `base`, given which layers are active.
+pub fn Design.winner(self, position: Size, active: [Bool]) -> Winner {
+  require position < @base.size, active.size == @layers.size
+
+  (property, base_value) = @base[position]
+  for index, layer in reverse @layers {
+    if active[index] and value_in(layer.sets, property) is some(value) {
+      return Winner { layer: index, value }
+    }
+  }
+
+  Winner { layer: none, value: base_value }
+}
+
+// Returns the timing for a property that passes from one layer to another. It's the higher
+// layer's, since that one's coming or going is what made the difference.
+pub fn Design.timing(self, from: Size?, to: Size?) -> Timing {
+  match (from, to) {
+    (some(was), some(now)) if was > now => @layers[was].leave
+    (_, some(now)) => @layers[now].enter
+    (some(was), none) => @layers[was].leave
+    (none, none) => Timing(0ms)
+  }
+}

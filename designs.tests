@@ -1,0 +1,63 @@
+import colors
+
+type State = hovered | pressed
+type Property = width | height
+type Settings = List<(Property, Value)>
+
+fn layer(state: State, sets: Settings) -> Layer<State, Property> {
+  Layer {
+    state,
+    sets,
+    enter: Timing(10ms * (Int(state) + 1)),
+    leave: Timing(1s * (Int(state) + 1)),
+  }
+}
+
+const base: Settings = [(:width, :number(1.0)), (:height, :number(2.0))]
+
+fn design() -> Design<State, Property> {
+  hovered = layer(:hovered, [(:width, :number(10.0)), (:height, :number(20.0))])
+  Design.new(base, [hovered, layer(:pressed, [(:width, :number(100.0))])])
+}
+
+test "each property has its own winner" {
+  expect design().winner(0, [true, true]) == Winner { layer: 1, value: :number(100.0) }
+  expect design().winner(1, [true, true]) == Winner { layer: 0, value: :number(20.0) }
+  expect design().winner(1, [false, true]) == Winner { layer: none, value: :number(2.0) }
+}
+
+test "the higher layer gives the timing" {
+  expect design().timing(none, 0).duration == 10ms
+  expect design().timing(0, 1).duration == 20ms
+  expect design().timing(1, 0).duration == 2s
+  expect design().timing(0, none).duration == 1s
+}
+
+fn refusal(base_values: Settings, layers: [Layer<State, Property>]) -> Text {
+  _ = Design.new(base_values, layers) catch e { return "{e}" }
+  "accepted"
+}
+
+test "a design that's ambiguous or can't be animated is refused" {
+  expect refusal(base + base, []) == "width has two base values"
+  expect refusal(base, [layer(:hovered, []), layer(:hovered, [])]) == "hovered has two layers"
+  expect refusal(base, [layer(:pressed, base + base)]) == "pressed sets width twice"
+  expect refusal([], [layer(:pressed, base)]) == "pressed sets width, which has no base value"
+
+  expect refusal(base, [layer(:pressed, [(:height, :color(colors.rgb(0, 0, 0)))])])
+    == "pressed sets height to another kind of value than its base"
+}
+
+test "a design may be empty" { expect refusal([], []) == "accepted" }
+
+test "states and properties can be named by text" {
+  hover = Layer<Text, Text> {
+    state: "hover",
+    sets: [("width", :number(2.0))],
+    enter: Timing(1s),
+    leave: Timing(1s),
+  }
+
+  named = Design<Text, Text>.new([("width", :number(1.0))], [hover])
+  expect named.winner(0, [true]).value == :number(2.0)
+}
