@@ -76,10 +76,10 @@ pub fn value_in<Property: Key + Copy + Owned>(
 }
 
 // A property's target, and the position of the layer that it's from. A base value has no layer.
-pub data Winner { layer: Size?, value: Value }
+internal data Winner { layer: Size?, value: Value }
 
 // Decides the property at this position in `base`, given which layers are active.
-pub fn Design.winner(self, position: Size, active: [Bool]) -> Winner {
+internal fn Design.winner(self, position: Size, active: [Bool]) -> Winner {
   require position < @base.size, active.size == @layers.size
 
   (property, base_value) = @base[position]
@@ -94,7 +94,7 @@ pub fn Design.winner(self, position: Size, active: [Bool]) -> Winner {
 
 // Returns the timing for a property that passes from one layer to another. It's the higher
 // layer's, since that one's coming or going is what made the difference.
-pub fn Design.timing(self, from: Size?, to: Size?) -> Timing {
+internal fn Design.timing(self, from: Size?, to: Size?) -> Timing {
   match (from, to) {
     (some(was), some(now)) if was > now => @layers[was].leave
     (_, some(now)) => @layers[now].enter

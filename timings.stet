@@ -17,7 +17,7 @@ pub fn Timing.new(duration: Length, easing: Easing = :ease) -> Timing {
 }
 
 // Returns how much of the way has been covered once this much of the time has passed.
-pub fn Easing.progress(self, time: Fraction) -> Fraction {
+internal fn Easing.progress(self, time: Fraction) -> Fraction {
   match self {
     :linear => time
     :ease => Curve { x1: 0.25, y1: 0.1, x2: 0.25, y2: 1.0 }.height_at(time)

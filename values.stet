@@ -10,7 +10,7 @@ pub type Fraction = F64 where 0.0 <= it <= 1.0
 
 pub type Value = number(Number) | color(Color)
 
-pub fn Value.is_same_kind(self, other: Value) -> Bool {
+internal fn Value.is_same_kind(self, other: Value) -> Bool {
   (self is :number(_)) == (other is :number(_))
 }
 

@@ -1,0 +1,130 @@
+// One button, used as an app would use it.
+
+import colors
+import layers { Control, Design, Layer, Timing }
+import sim
+import tasks
+
+type State = hovered | focused | pressed | disabled | dragged
+type Property = size | ring | fill
+
+const blue = colors.rgb(0, 0, 200)
+const gray = colors.rgb(100, 100, 100)
+
+fn design() -> Design<State, Property> {
+  Design.new(
+    [(:size, :number(0.0)), (:ring, :number(0.0)), (:fill, :color(blue))],
+    [
+      Layer {
+        state: :hovered,
+        sets: [(:size, :number(100.0))],
+        enter: Timing(100ms, :linear),
+        leave: Timing(200ms, :linear),
+      },
+      Layer {
+        state: :focused,
+        sets: [(:size, :number(100.0)), (:ring, :number(8.0))],
+        enter: Timing(400ms, :linear),
+        leave: Timing(800ms, :linear),
+      },
+      Layer {
+        state: :pressed,
+        sets: [(:size, :number(-100.0))],
+        enter: Timing(40ms, :linear),
+        leave: Timing(80ms, :linear),
+      },
+      Layer {
+        state: :disabled,
+        sets: [(:size, :number(0.0)), (:fill, :color(gray))],
+        enter: Timing(0ms),
+        leave: Timing(100ms, :linear),
+      },
+    ],
+  )
+}
+
+fn new_button(states: [State] = []) -> Control<State, Property> {
+  Control.new(design(), 0ms, states)
+}
+
+test "a button starts settled in the states that it's given" {
+  var button = new_button([:disabled, :focused])
+  frame = button.frame(0ms)
+  expect frame.values == [(:size, :number(0.0)), (:ring, :number(8.0)), (:fill, :color(gray))]
+  expect frame.next == :settled
+}
+
+test "a state enters and leaves by its own timings" {
+  var button = new_button()
+  button.set(:hovered, true, 1s)
+  expect button.frame(1s).next == :soon
+  expect button.frame(1025ms).number(:size) == 25.0
+  expect button.frame(1100ms).next == :settled
+
+  button.set(:hovered, false, 2s)
+  expect button.frame(2050ms).number(:size) == 75.0
+}
+
+test "a state that's uncovered returns by the timing of the one that left" {
+  var button = new_button([:hovered, :disabled])
+  button.set(:disabled, false, 0ms)
+  frame = button.frame(50ms)
+  expect frame.number(:size) == 50.0 and frame.color(:fill) == colors.rgb(50, 50, 150)
+}
+
+test "a state that's covered moves nothing" {
+  var button = new_button([:disabled])
+  button.set(:hovered, true, 0ms)
+  expect button.frame(0ms).next == :settled
+}
+
+test "a higher state interrupts from the value on screen, and other properties carry on" {
+  var button = new_button()
+  button.set(:focused, true, 0ms)
+  button.set(:pressed, true, 200ms)
+  expect button.frame(200ms).number(:size) == 50.0
+  expect button.frame(220ms).number(:size) == -25.0
+  expect button.frame(300ms).number(:ring) == 6.0
+}
+
+test "a new winner with the same value restarts nothing, but gives the timing for leaving" {
+  var button = new_button()
+  button.set(:hovered, true, 0ms)
+  button.set(:focused, true, 50ms)
+  expect button.frame(75ms).number(:size) == 75.0
+
+  button.set(:hovered, false, 1s)
+  button.set(:focused, false, 2s)
+  expect button.frame(2200ms).number(:size) == 75.0
+}
+
+test "changes at one instant count as one" {
+  var button = new_button()
+  button.set(:hovered, true, 0ms)
+  button.set(:hovered, false, 50ms)
+  button.set(:focused, true, 50ms)
+  expect button.frame(75ms).number(:size) == 75.0
+}
+
+test "an event that's older than the last frame starts from that frame" {
+  var button = new_button()
+  _ = button.frame(50ms)
+  button.set(:hovered, true, 25ms)
+  expect button.frame(25ms).number(:size) == 0.0
+  expect button.frame(75ms).number(:size) == 25.0
+}
+
+test "a state with no layer changes nothing" {
+  var button = new_button()
+  before = button.frame(0ms)
+  button.set(:dragged, true, 0ms)
+  expect button.frame(10ms) == before
+}
+
+test "reading a property as the wrong kind panics" {
+  sim.allow_panics(2)
+  var button = new_button()
+  frame = button.frame(0ms)
+  expect tasks.isolated(() => frame.number(:fill)) fails _
+  expect tasks.isolated(() => frame.color(:size)) fails _
+}
