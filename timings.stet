@@ -16,6 +16,14 @@ pub fn Timing.new(duration: Length, easing: Easing = :ease) -> Timing {
   Timing { duration, easing }
 }
 
+// Returns the timing for a part of the way. It never shrinks to nothing, which would be a jump.
+internal fn Timing.shortened(self, share: Fraction) -> Timing {
+  if @duration == 0ms { return self }
+
+  full = @duration.micros()
+  Timing((F64(full) * share).round().to_int_clamped(1, full) * 1us, @easing)
+}
+
 // Returns how much of the way has been covered once this much of the time has passed.
 internal fn Easing.progress(self, time: Fraction) -> Fraction {
   match self {

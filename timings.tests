@@ -23,3 +23,9 @@ test "every easing goes from 0 to 1 without turning back" (
   expect easing.progress(0.0) == 0.0 and easing.progress(1.0) == 1.0
   expect easing.progress(min(a, b)) <= easing.progress(max(a, b)) + 1e-12
 }
+
+test "a shortened timing keeps its easing, and some of its length" {
+  expect Timing(200ms, :ease_in).shortened(0.25) == Timing(50ms, :ease_in)
+  expect Timing(200ms).shortened(0.0) == Timing(1us)
+  expect Timing(0ms).shortened(0.5) == Timing(0ms)
+}

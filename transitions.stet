@@ -4,11 +4,22 @@ import ./timings { Timing }
 import ./values { Value }
 
 // A value is worked out from the time alone, so the frame rate has no effect on it.
-pub type Transition { from: Value, pub readonly target: Value, started: Duration, timing: Timing }
-  where from.is_same_kind(target)
+pub type Transition {
+  from: Value,
+  pub readonly target: Value,
+  previous_target: Value,
+  started: Duration,
+  timing: Timing,
+} where from.is_same_kind(target)
 
 pub fn Transition.at_rest(value: Value, now: Duration) -> Transition {
-  Transition { from: value, target: value, started: now, timing: Timing(0ms) }
+  Transition {
+    from: value,
+    target: value,
+    previous_target: value,
+    started: now,
+    timing: Timing(0ms),
+  }
 }
 
 pub fn Transition.is_over(self, now: Duration) -> Bool { now - @started >= @timing.duration }
@@ -29,9 +40,20 @@ pub fn Transition.head_for(edit self, target: Value, timing: Timing, now: Durati
   if target == @target { return }
 
   from = @value_at(now)
-  self = if from == target {
-    Transition.at_rest(target, now)
-  } else {
-    Transition { from, target, started: now, timing }
+  if from == target {
+    self = Transition.at_rest(target, now)
+    return
+  }
+
+  // Turning back takes as much of the time as there is of the way. A transition that had arrived
+  // has all of the way to go.
+  share = if target == @previous_target { values.share_left(@target, target, from) } else { 1.0 }
+
+  self = Transition {
+    from,
+    target,
+    previous_target: @target,
+    started: now,
+    timing: timing.shortened(share),
   }
 }

@@ -38,3 +38,22 @@ test "it stops if it's already at its new target" {
   transition.head_for(:number(50.0), steady, 50ms)
   expect transition.is_over(50ms)
 }
+
+fn duration_after(turns: [(F64, Duration)]) -> Duration {
+  var transition = rising()
+  for (target, now) in turns { transition.head_for(:number(target), steady, now) }
+  transition.timing.duration
+}
+
+test "a reversal takes the share of the time that it has of the way" {
+  expect duration_after([(0.0, 25ms)]) == 25ms
+  expect duration_after([(0.0, 1s)]) == 100ms
+}
+
+test "a reversal can be reversed" { expect duration_after([(0.0, 50ms), (100.0, 60ms)]) == 60ms }
+
+test "a third target takes its full time" { expect duration_after([(10.0, 25ms)]) == 100ms }
+
+test "going back to a target that was never reached isn't rushed" {
+  expect duration_after([(200.0, 10ms), (100.0, 10ms)]) == 90ms
+}

@@ -47,3 +47,34 @@ fn mix_colors(from: Color, to: Color, progress: Fraction) -> Color {
 fn mix_channels(from: u8, to: u8, progress: F64) -> u8 {
   u8((F64(from) + (F64(to) - F64(from)) * progress).round().to_int_clamped(0, 255))
 }
+
+// Returns how much of the way from `from` to `to` is left for a value that's now `current`. If it's
+// at least as far off as `from` is, that's all of it.
+pub fn share_left(from: Value, to: Value, current: Value) -> Fraction {
+  require from.is_same_kind(to), current.is_same_kind(to)
+
+  left = distance(current, to)
+  whole = distance(from, to)
+  if left < whole { left / whole } else { 1.0 }
+}
+
+// Only the ratio of two distances means anything.
+fn distance(from: Value, to: Value) -> F64 {
+  match (from, to) {
+    // Halving them first keeps the difference from overflowing.
+    (:number(a), :number(b)) => (a / 2.0 - b / 2.0).abs()
+    (:color(a), :color(b)) => F64(color_distance(a, b))
+    else => panic("a number has no distance from a color")
+  }
+}
+
+// Channels are weighted by opacity, as they are in a mix, so that half of a mix is half as far.
+fn color_distance(a: Color, b: Color) -> Int {
+  a_weight = Int(a.alpha())
+  b_weight = Int(b.alpha())
+
+  red = a_weight * a.red() - b_weight * b.red()
+  green = a_weight * a.green() - b_weight * b.green()
+  blue = a_weight * a.blue() - b_weight * b.blue()
+  red.abs() + green.abs() + blue.abs() + 255 * (a_weight - b_weight).abs()
+}

@@ -22,3 +22,12 @@ test "a mix of colors starts and ends exactly" (a: [u8; 4], b: [u8; 4]) {
   to = colors.rgb(b[0], b[1], b[2]).with_alpha(b[3])
   expect mix_colors(from, to, 0.0) == from and mix_colors(from, to, 1.0) == to
 }
+
+test "the share that's left is measured by distance, and is never more than all" {
+  expect share_left(:number(100.0), :number(0.0), :number(25.0)) == 0.25
+  expect share_left(:number(100.0), :number(0.0), :number(-300.0)) == 1.0
+  expect share_left(:number(-F64.max_value()), :number(F64.max_value()), :number(0.0)) == 0.5
+  expect share_left(color("#c80000"), color("#000000"), color("#320000")) == 0.25
+  expect share_left(color("#ff800080"), color("transparent"), color("#ff800020")) == 0.25
+  expect share_left(color("#ff000000"), color("#00ff0000"), color("#80800000")) == 1.0
+}

@@ -128,3 +128,12 @@ test "reading a property as the wrong kind panics" {
   expect tasks.isolated(() => frame.number(:fill)) fails _
   expect tasks.isolated(() => frame.color(:size)) fails _
 }
+
+test "a pointer that only brushes past leaves as briefly as it came" {
+  var button = new_button()
+  button.set(:hovered, true, 0ms)
+  button.set(:hovered, false, 25ms)
+  expect button.frame(25ms).number(:size) == 25.0
+  expect button.frame(50ms).number(:size) == 12.5
+  expect button.frame(75ms).next == :settled
+}
