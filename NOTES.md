@@ -14,3 +14,10 @@
 4. However brief a press is, it stays active for its whole hold, and then lets go.
 5. A transition that reverses midway is shortened, and none takes longer than its timing.
 6. An app that draws only when it's asked to misses nothing, and is left alone in the end.
+
+## Other rules
+- Turning on a state that's already on, or off one that's already off, changes nothing. So a key
+  that repeats doesn't extend a hold.
+- A new press during a hold starts the hold again. The states that a control starts in aren't held.
+- A hold asks for a frame when it ends, even if a higher state hides it.
+- A property that's already at its new target stops there.

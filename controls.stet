@@ -5,18 +5,31 @@ import ./designs { Design }
 import ./transitions { Transition }
 import ./values { Value }
 
+// Whether the app has a state on, and when its latest hold ends.
+type Presence { is_on: Bool, held_until: Duration }
+
+fn Presence.is_active(self, now: Duration) -> Bool { @is_on or now < @held_until }
+
+// Returns when a state that's only being held will let go.
+fn Presence.release(self, now: Duration) -> Duration? {
+  if not @is_on and now < @held_until { @held_until } else { none }
+}
+
 // `layer` is the one that the target came from, whose timing may be needed when it leaves.
 type Track { layer: Size?, transition: Transition }
 
 pub type Control<State: Key + Copy + Owned, Property: Key + Copy + Owned> {
   design: Design<State, Property>,
   now: Duration,
-  active: List<Bool>,   // One for each layer.
-  tracks: List<Track>,  // One for each property.
+  presences: List<Presence>,  // One for each layer.
+  tracks: List<Track>,        // One for each property.
 }
 
 // When the control next has to be drawn, if no state changes first.
-pub type NextFrame = soon | settled
+pub type NextFrame =
+  | soon          // Something is moving, so at the display's next refresh.
+  | at(Duration)  // Nothing moves until this time, when a hold ends.
+  | settled       // Never.
 
 pub data Frame<Property: Key + Copy + Owned> { values: List<(Property, Value)>, next: NextFrame }
 
@@ -32,7 +45,8 @@ pub fn Control.new(
     Track { layer: winner.layer, transition: Transition.at_rest(winner.value, now) }
   })
 
-  Control { design, now, active, tracks }
+  presences = active.map(is_on => Presence { is_on, held_until: now })
+  Control { design, now, presences, tracks }
 }
 
 // Turns a state on or off. A state that has no layer in the design changes nothing.
@@ -42,7 +56,9 @@ pub fn Control.set(edit self, state: State, is_on: Bool, now: Duration) {
   // Targets aren't picked until time moves on or a frame is drawn. So changes that share an instant
   // count as one, and no property is restarted by what came between them.
   index = @design.layers.find_where(layer => layer.state == state) else return
-  @active[index] = is_on
+  edit presence = @presences[index]
+  if is_on and not presence.is_on { presence.held_until = @now + @design.layers[index].hold }
+  presence.is_on = is_on
 }
 
 // Returns every property's value at this time, and when to ask again.
@@ -60,22 +76,29 @@ pub fn Control.frame(edit self, now: Duration) -> Frame<Property> {
 // Time never goes back. An input event is often stamped earlier than the last frame, and starting
 // its transition back then would make the value jump.
 fn Control.advance(edit self, now: Duration) {
-  if now > @now {
+  while @now < now {
+    // Stopping at each release starts its transitions on time, however late the frame is.
     @retarget()
-    @now = now
+    @now = min(@next_release() else now, now)
   }
 }
 
 fn Control.retarget(edit self) {
+  active = @presences.map(presence => presence.is_active(@now))
   for position, edit track in @tracks {
-    winner = @design.winner(position, @active)
+    winner = @design.winner(position, active)
     track.transition.head_for(winner.value, @design.timing(track.layer, winner.layer), @now)
     track.layer = winner.layer
   }
 }
 
+fn Control.next_release(self) -> Duration? {
+  @presences.filter_map(presence => presence.release(@now)).min()
+}
+
 fn Control.next_frame(self) -> NextFrame {
-  if @tracks.all(track => track.transition.is_over(@now)) { :settled } else { :soon }
+  if @tracks.any(track => not track.transition.is_over(@now)) { return :soon }
+  if @next_release() is some(release) { :at(release) } else { :settled }
 }
 
 // Returns the value of a property that the design declares as a number.

@@ -1,15 +1,17 @@
 // What a designer declares, and which state wins each property. States and properties are the
 // caller's own types: usually two variants, or else Text.
 
-import ./timings { Timing }
+import ./timings { Length, Timing }
 import ./values { Value }
 
-// What one state does to a control.
+// What one state does to a control. Once the state is turned on, it stays active for at least
+// `hold`, even if it's turned off sooner.
 pub data Layer<State: Key + Copy + Owned, Property: Key + Copy + Owned> {
   state: State,
   sets: List<(Property, Value)>,
   enter: Timing,
   leave: Timing,
+  hold: Length = 0ms,
 }
 
 // The lists are frozen, so that any number of controls can share them.

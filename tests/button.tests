@@ -32,6 +32,7 @@ fn design() -> Design<State, Property> {
         sets: [(:size, :number(-100.0))],
         enter: Timing(40ms, :linear),
         leave: Timing(80ms, :linear),
+        hold: 100ms,
       },
       Layer {
         state: :disabled,
@@ -136,4 +137,53 @@ test "a pointer that only brushes past leaves as briefly as it came" {
   expect button.frame(25ms).number(:size) == 25.0
   expect button.frame(50ms).number(:size) == 12.5
   expect button.frame(75ms).next == :settled
+}
+
+fn tapped(length: Duration) -> Control<State, Property> {
+  var button = new_button()
+  button.set(:pressed, true, 0ms)
+  button.set(:pressed, false, length)
+  button
+}
+
+test "a brief press is held, and needs no frames while it waits" {
+  var button = tapped(each(0ms, 5ms))
+  expect button.frame(20ms).number(:size) == -50.0
+  expect button.frame(40ms).next == :at(100ms)
+  expect button.frame(100ms).number(:size) == -100.0
+  expect button.frame(100ms).next == :soon
+  expect button.frame(180ms).next == :settled
+}
+
+test "a hold ends on time even if no frame is drawn then" {
+  var button = tapped(5ms)
+  expect button.frame(140ms).number(:size) == -50.0
+}
+
+test "a long press lets go at once" {
+  var button = tapped(1s)
+  expect button.frame(1020ms).number(:size) == -75.0
+}
+
+test "a second tap is held too, with no flicker between them" {
+  var button = tapped(5ms)
+  again = each(60ms, 100ms)
+  button.set(:pressed, true, again)
+  button.set(:pressed, false, again + 5ms)
+  frame = button.frame(110ms)
+  expect frame.number(:size) == -100.0 and frame.next == :at(again + 100ms)
+}
+
+test "a key that repeats doesn't extend the hold" {
+  var button = new_button()
+  button.set(:pressed, true, 0ms)
+  button.set(:pressed, true, 50ms)
+  button.set(:pressed, false, 60ms)
+  expect button.frame(60ms).next == :at(100ms)
+}
+
+test "a hold doesn't keep out a higher state" {
+  var button = tapped(5ms)
+  button.set(:disabled, true, 50ms)
+  expect button.frame(50ms).number(:size) == 0.0
 }
