@@ -1,0 +1,73 @@
+// The rules that need no model, tried on colors, curves, and numbers and times of any size.
+
+import colors
+import layers { Control, Design, Layer, Length, Number, Timing, Value }
+
+type State = low | middle | high
+type Property = size | fill
+type Plan { size: Number?, fill: [u8; 4]?, enter: Timing, leave: Timing, hold: Length }
+type Change { wait: Duration, state: State, is_on: Bool }
+
+fn color(bytes: [u8; 4]) -> Value {
+  :color(colors.rgb(bytes[0], bytes[1], bytes[2]).with_alpha(bytes[3]))
+}
+
+fn control_of(plans: [Plan; 3]) -> Control<State, Property> {
+  declared = State.all.map(state => {
+    plan = plans[Int(state)]
+    var sets = List<(Property, Value)>()
+    if plan.size is some(size) { sets.push((:size, :number(size))) }
+    if plan.fill is some(fill) { sets.push((:fill, color(fill))) }
+    Layer { state, sets, enter: plan.enter, leave: plan.leave, hold: plan.hold }
+  })
+
+  design = Design.new([(:size, :number(1.0)), (:fill, color([0; 4]))], declared) catch _ {
+    panic("the design is sound")
+  }
+
+  Control.new(design, 0ms)
+}
+
+test "no change makes a value jump, unless a timing has no length" (
+  plans: [Plan; 3],
+  changes: List<Change>,
+) {
+  is_gradual = plans.all(plan => plan.enter.duration > 0ms and plan.leave.duration > 0ms)
+  var control = control_of(plans), now = 0ms
+  for change in changes {
+    now += change.wait  // It may go back.
+    before = control.frame(now)
+    control.set(change.state, change.is_on, now)
+    after = control.frame(now)
+    expect if is_gradual { after.values == before.values }
+  }
+}
+
+test "the frame rate has no effect on the values" (plans: [Plan; 3], changes: List<Change>) {
+  var often = control_of(plans), seldom = control_of(plans), now = 0ms
+  for change in changes {
+    next = now + change.wait.abs()
+    if (next - now) / 3 > 0ms { _ = often.frame(now + (next - now) / 3) }
+    now = next
+    often.set(change.state, change.is_on, now)
+    seldom.set(change.state, change.is_on, now)
+  }
+
+  expect often.frame(now + 1us) == seldom.frame(now + 1us)
+}
+
+test "nothing changes before the frame that's asked for" (plans: [Plan; 3], changes: List<Change>) {
+  var control = control_of(plans), now = 0ms
+  for change in changes {
+    now += change.wait.abs()
+    control.set(change.state, change.is_on, now)
+    frame = control.frame(now)
+
+    var later = copy control
+    match frame.next {
+      :soon => {}
+      :at(time) => expect time > now and later.frame(time - 1us) == frame
+      :settled => expect later.frame(now + 24h) == frame
+    }
+  }
+}
