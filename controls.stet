@@ -24,6 +24,7 @@ pub type Control<State: Key + Copy + Owned, Property: Key + Copy + Owned> {
   presences: List<Presence>,  // One for each layer.
   tracks: List<Track>,        // One for each property.
 }
+  claim @presences.size == @design.layers.size and @tracks.size == @design.base.size
 
 // When the control next has to be drawn, if no state changes first.
 pub type NextFrame =
@@ -39,6 +40,9 @@ pub fn Control.new(
   now: Duration,
   states: [State] = [],
 ) -> Control<State, Property> {
+  claim result.design == design
+  claim every i, layer in design.layers { result.presences[i].is_on == states.has(layer.state) }
+
   active = design.layers.map(layer => states.has(layer.state))
   tracks = List.filled_by(design.base.size, position => {
     winner = design.winner(position, active)
@@ -51,6 +55,11 @@ pub fn Control.new(
 
 // Turns a state on or off. A state that has no layer in the design changes nothing.
 pub fn Control.set(edit self, state: State, is_on: Bool, now: Duration) {
+  claim @design == old @design
+  claim every i, layer in @design.layers {
+    @presences[i].is_on == if layer.state == state { is_on } else { (old @presences)[i].is_on }
+  }
+
   @advance(now)
 
   // Targets aren't picked until time moves on or a frame is drawn. So changes that share an instant
@@ -63,12 +72,23 @@ pub fn Control.set(edit self, state: State, is_on: Bool, now: Duration) {
 
 // Returns every property's value at this time, and when to ask again.
 pub fn Control.frame(edit self, now: Duration) -> Frame<Property> {
+  claim @design == old @design and @presences == old @presences
+  claim result.values.size == @design.base.size
+  claim every position, (property, _) in result.values { property == @design.base[position].0 }
+
+  // Once settled, each property has exactly the value that the states that are on give it.
+  claim if result.next is :settled {
+    every position, (_, value) in result.values { @design.is_target(position, @turned_on(), value) }
+  }
+
   @advance(now)
   @retarget()
 
   values = List.filled_by(@tracks.size, position => {
     (@design.base[position].0, @tracks[position].transition.value_at(@now))
   })
+
+  prove if @next_release() is none { @active_at(@now) == @turned_on() }
 
   Frame { values, next: @next_frame() }
 }
@@ -84,6 +104,10 @@ fn Control.advance(edit self, now: Duration) {
 }
 
 fn Control.retarget(edit self) {
+  claim every position, track in @tracks {
+    @design.is_target(position, @active_at(@now), track.transition.target)
+  }
+
   active = @presences.map(presence => presence.is_active(@now))
   for position, edit track in @tracks {
     winner = @design.winner(position, active)
@@ -117,4 +141,12 @@ pub fn Frame.color(self, property: Property) -> Color {
   }
 
   color
+}
+
+// The claims above are written in terms of these definitions, which are never compiled.
+
+spec fn Control.turned_on(self) -> [Bool] { @presences.map(presence => presence.is_on) }
+
+spec fn Control.active_at(self, time: Duration) -> [Bool] {
+  @presences.map(presence => presence.is_on or time < presence.held_until)
 }

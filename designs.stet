@@ -19,6 +19,7 @@ pub type Design<State: Key + Copy + Owned, Property: Key + Copy + Owned> {
   pub readonly base: Frozen<List<(Property, Value)>>,
   pub readonly layers: Frozen<List<Layer<State, Property>>>,
 }
+  claim is_sound(@base, @layers)
 
 pub type DesignError<State: Key + Copy + Owned, Property: Key + Copy + Owned> =
   | repeated_base(Property)
@@ -46,6 +47,9 @@ pub fn Design.new(
   base: [(Property, Value)],
   layers: [Layer<State, Property>],
 ) -> Design<State, Property> fails DesignError<State, Property> {
+  claim succeeds == is_sound(base, layers)
+  claim if succeeds { result.base == base and result.layers == layers }
+
   for index, (property, _) in base {
     if value_in(base[..index], property) is not none { fail :repeated_base(property) }
   }
@@ -62,6 +66,10 @@ pub fn Design.new(
 }
 
 fn Layer.check_against(self, base: [(Property, Value)]) fails DesignError<State, Property> {
+  proved require has_no_repeats(base)
+
+  claim succeeds == @fits(base)
+
   for index, (property, value) in @sets {
     if value_in(@sets[..index], property) is not none { fail :repeated_property(@state, property) }
     base_value = value_in(base, property) else fail :no_base(@state, property)
@@ -84,6 +92,8 @@ internal data Winner { layer: Size?, value: Value }
 internal fn Design.winner(self, position: Size, active: [Bool]) -> Winner {
   require position < @base.size, active.size == @layers.size
 
+  claim @is_target(position, active, result.value)
+
   (property, base_value) = @base[position]
   for index, layer in reverse @layers {
     if active[index] and value_in(layer.sets, property) is some(value) {
@@ -103,4 +113,50 @@ internal fn Design.timing(self, from: Size?, to: Size?) -> Timing {
     (some(was), none) => @layers[was].leave
     (none, none) => Timing(0ms)
   }
+}
+
+// The claims above are written in terms of these definitions, which are never compiled.
+
+spec fn is_sound<State: Key + Copy + Owned, Property: Key + Copy + Owned>(
+  base: [(Property, Value)],
+  layers: [Layer<State, Property>],
+) -> Bool {
+  has_no_repeats(base)
+    and (every layer in layers { layer.fits(base) })
+    and every i in 0..layers.size {
+      every j in 0..i { layers[i].state != layers[j].state }
+    }
+}
+
+spec fn Layer.fits(self, base: [(Property, Value)]) -> Bool {
+  has_no_repeats(@sets) and every setting in @sets {
+    any declared in base {
+      declared.0 == setting.0 and declared.1.is_same_kind(setting.1)
+    }
+  }
+}
+
+spec fn has_no_repeats<Property: Key + Copy + Owned>(settings: [(Property, Value)]) -> Bool {
+  every i in 0..settings.size {
+    every j in 0..i { settings[i].0 != settings[j].0 }
+  }
+}
+
+// Whether this is the value from the highest active layer that sets the property at this position,
+// or its base value if there's no such layer.
+internal spec fn Design.is_target(self, position: Int, active: [Bool], value: Value) -> Bool {
+  (property, base_value) = @base.get(position) else return false
+  if active.size != @layers.size { return false }
+
+  (value == base_value
+      and every i, layer in @layers { not (active[i] and layer.mentions(property)) })
+    or any i in 0..@layers.size {
+      active[i]
+        and (any setting in @layers[i].sets { setting.0 == property and setting.1 == value })
+        and every j in i + 1..@layers.size { not (active[j] and @layers[j].mentions(property)) }
+    }
+}
+
+spec fn Layer.mentions(self, property: Property) -> Bool {
+  any setting in @sets { setting.0 == property }
 }
