@@ -25,6 +25,12 @@ pub type Control<State: Key + Copy + Owned, Property: Key + Copy + Owned> {
   tracks: List<Track>,        // One for each property.
 }
   claim @presences.size == @design.layers.size and @tracks.size == @design.base.size
+  claim every position, track in @tracks {
+    match track.layer {
+      some(layer) => layer < @design.layers.size
+      none => track.transition.target == @design.base[position].1
+    }
+  }
 
 // When the control next has to be drawn, if no state changes first.
 pub type NextFrame =
@@ -60,6 +66,10 @@ pub fn Control.set(edit self, state: State, is_on: Bool, now: Duration) {
     @presences[i].is_on == if layer.state == state { is_on } else { (old @presences)[i].is_on }
   }
 
+  claim @now == max(old @now, now)
+  claim @continues_from(old self)
+  claim @restarts_only_what_changed(old self)
+
   @advance(now)
 
   // Targets aren't picked until time moves on or a frame is drawn. So changes that share an instant
@@ -75,6 +85,14 @@ pub fn Control.frame(edit self, now: Duration) -> Frame<Property> {
   claim @design == old @design and @presences == old @presences
   claim result.values.size == @design.base.size
   claim every position, (property, _) in result.values { property == @design.base[position].0 }
+
+  claim @now == max(old @now, now)
+  claim every position, (_, value) in result.values {
+    value == @tracks[position].transition.value_at(@now)
+  }
+
+  claim @continues_from(old self)
+  claim @restarts_only_what_changed(old self)
 
   // Once settled, each property has exactly the value that the states that are on give it.
   claim if result.next is :settled {
@@ -96,6 +114,10 @@ pub fn Control.frame(edit self, now: Duration) -> Frame<Property> {
 // Time never goes back. An input event is often stamped earlier than the last frame, and starting
 // its transition back then would make the value jump.
 fn Control.advance(edit self, now: Duration) {
+  claim @now == max(old @now, now)
+  claim if now <= old @now { identical(self, old self) }
+  claim @restarts_only_what_changed(old self)
+
   while @now < now {
     // Stopping at each release starts its transitions on time, however late the frame is.
     @retarget()
@@ -107,6 +129,9 @@ fn Control.retarget(edit self) {
   claim every position, track in @tracks {
     @design.is_target(position, @active_at(@now), track.transition.target)
   }
+
+  claim @continues_from(old self)
+  claim @restarts_only_what_changed(old self)
 
   active = @presences.map(presence => presence.is_active(@now))
   for position, edit track in @tracks {
@@ -149,4 +174,29 @@ spec fn Control.turned_on(self) -> [Bool] { @presences.map(presence => presence.
 
 spec fn Control.active_at(self, time: Duration) -> [Bool] {
   @presences.map(presence => presence.is_on or time < presence.held_until)
+}
+
+// If no time has passed, no value has changed. A timing of no length is meant to jump.
+spec fn Control.continues_from(self, before: Control<State, Property>) -> Bool {
+  if @now == before.now and @design.is_gradual() {
+    every position, track in @tracks {
+      before.tracks.get(position) is some(earlier)
+        and track.transition.value_at(@now) == earlier.transition.value_at(@now)
+    }
+  }
+}
+
+// A property's transition is untouched if no other target has applied to it at any time since.
+spec fn Control.restarts_only_what_changed(self, before: Control<State, Property>) -> Bool {
+  @tracks.size == before.tracks.size and every position, track in before.tracks {
+    if before.keeps_target(position, track.transition.target, @now) {
+      identical(@tracks[position].transition, track.transition)
+    }
+  }
+}
+
+spec fn Control.keeps_target(self, position: Int, target: Value, until: Duration) -> Bool {
+  every time: Duration {
+    if @now <= time <= until { @design.is_target(position, @active_at(time), target) }
+  }
 }

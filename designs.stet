@@ -93,6 +93,9 @@ internal fn Design.winner(self, position: Size, active: [Bool]) -> Winner {
   require position < @base.size, active.size == @layers.size
 
   claim @is_target(position, active, result.value)
+  claim every value: Value {
+    if @is_target(position, active, value) { value == result.value }
+  }
 
   (property, base_value) = @base[position]
   for index, layer in reverse @layers {
@@ -159,4 +162,8 @@ internal spec fn Design.is_target(self, position: Int, active: [Bool], value: Va
 
 spec fn Layer.mentions(self, property: Property) -> Bool {
   any setting in @sets { setting.0 == property }
+}
+
+internal spec fn Design.is_gradual(self) -> Bool {
+  every layer in @layers { layer.enter.duration > 0ms and layer.leave.duration > 0ms }
 }

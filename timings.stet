@@ -18,6 +18,8 @@ pub fn Timing.new(duration: Length, easing: Easing = :ease) -> Timing {
 
 // Returns the timing for a part of the way. It never shrinks to nothing, which would be a jump.
 internal fn Timing.shortened(self, share: Fraction) -> Timing {
+  claim result.duration <= @duration and (result.duration == 0ms) == (@duration == 0ms)
+
   if @duration == 0ms { return self }
 
   full = @duration.micros()

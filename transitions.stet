@@ -8,8 +8,8 @@ pub type Transition {
   from: Value,
   pub readonly target: Value,
   previous_target: Value,
-  started: Duration,
-  timing: Timing,
+  pub readonly started: Duration,
+  pub readonly timing: Timing,
 } where from.is_same_kind(target)
 
 pub fn Transition.at_rest(value: Value, now: Duration) -> Transition {
@@ -36,6 +36,11 @@ pub fn Transition.value_at(self, now: Duration) -> Value {
 // Heads for a target from wherever the value is now. If it's the same target, nothing changes.
 pub fn Transition.head_for(edit self, target: Value, timing: Timing, now: Duration) {
   require target.is_same_kind(@target)
+
+  claim @target == target
+  claim if target == old @target { identical(self, old self) }
+  claim if timing.duration > 0ms { @value_at(now) == (old self).value_at(now) }
+  claim if target != old @target { @started == now and @timing.duration <= timing.duration }
 
   if target == @target { return }
 
