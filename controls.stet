@@ -19,7 +19,7 @@ fn Presence.release(self, now: Duration) -> Duration? {
 type Track { layer: Size?, transition: Transition }
 
 pub type Control<State: Key + Copy + Owned, Property: Key + Copy + Owned> {
-  design: Design<State, Property>,
+  pub readonly design: Design<State, Property>,
   now: Duration,
   presences: List<Presence>,  // One for each layer.
   tracks: List<Track>,        // One for each property.
@@ -66,6 +66,16 @@ pub fn Control.set(edit self, state: State, is_on: Bool, now: Duration) {
     @presences[i].is_on == if layer.state == state { is_on } else { (old @presences)[i].is_on }
   }
 
+  // Turning a state on starts its hold, and nothing else moves the end of it.
+  claim every i, layer in @design.layers {
+    @presences[i].held_until
+      == if @presences[i].is_on and not (old @presences)[i].is_on {
+        @now + layer.hold
+      } else {
+        (old @presences)[i].held_until
+      }
+  }
+
   claim @now == max(old @now, now)
   claim @continues_from(old self)
   claim @restarts_only_what_changed(old self)
@@ -94,6 +104,16 @@ pub fn Control.frame(edit self, now: Duration) -> Frame<Property> {
   claim @continues_from(old self)
   claim @restarts_only_what_changed(old self)
 
+  // A state counts for as long as it's on or held, and no longer.
+  claim @is_on_course()
+
+  // Frames are asked for while something moves, and otherwise before any state lets go.
+  claim (result.next is :soon) == @tracks.any(track => not track.transition.is_over(@now))
+  claim if result.next is :at(time) { @now < time and @active_at(time) != @active_at(@now) }
+  claim every time: Duration {
+    if @now <= time and result.next.sleeps_through(time) { @active_at(time) == @active_at(@now) }
+  }
+
   // Once settled, each property has exactly the value that the states that are on give it.
   claim if result.next is :settled {
     every position, (_, value) in result.values { @design.is_target(position, @turned_on(), value) }
@@ -105,8 +125,6 @@ pub fn Control.frame(edit self, now: Duration) -> Frame<Property> {
   values = List.filled_by(@tracks.size, position => {
     (@design.base[position].0, @tracks[position].transition.value_at(@now))
   })
-
-  prove if @next_release() is none { @active_at(@now) == @turned_on() }
 
   Frame { values, next: @next_frame() }
 }
@@ -126,10 +144,7 @@ fn Control.advance(edit self, now: Duration) {
 }
 
 fn Control.retarget(edit self) {
-  claim every position, track in @tracks {
-    @design.is_target(position, @active_at(@now), track.transition.target)
-  }
-
+  claim @is_on_course()
   claim @continues_from(old self)
   claim @restarts_only_what_changed(old self)
 
@@ -174,6 +189,20 @@ spec fn Control.turned_on(self) -> [Bool] { @presences.map(presence => presence.
 
 spec fn Control.active_at(self, time: Duration) -> [Bool] {
   @presences.map(presence => presence.is_on or time < presence.held_until)
+}
+
+spec fn Control.is_on_course(self) -> Bool {
+  every position, track in @tracks {
+    @design.is_target(position, @active_at(@now), track.transition.target)
+  }
+}
+
+internal spec fn NextFrame.sleeps_through(self, time: Duration) -> Bool {
+  match self {
+    :soon => false
+    :at(wake) => time < wake
+    :settled => true
+  }
 }
 
 // If no time has passed, no value has changed. A timing of no length is meant to jump.
