@@ -26,6 +26,9 @@ pub type Control<State: Key + Copy + Owned, Property: Key + Copy + Owned> {
 }
   claim @presences.size == @design.layers.size and @tracks.size == @design.base.size
   claim every position, track in @tracks {
+    track.transition.target.is_same_kind(@design.base[position].1)
+  }
+  claim every position, track in @tracks {
     match track.layer {
       some(layer) => layer < @design.layers.size
       none => track.transition.target == @design.base[position].1
@@ -46,6 +49,7 @@ pub fn Control.new(
   now: Duration,
   states: [State] = [],
 ) -> Control<State, Property> {
+  claim never panics
   claim result.design == design
   claim every i, layer in design.layers { result.presences[i].is_on == states.has(layer.state) }
 
@@ -61,6 +65,8 @@ pub fn Control.new(
 
 // Turns a state on or off. A state that has no layer in the design changes nothing.
 pub fn Control.set(edit self, state: State, is_on: Bool, now: Duration) {
+  claim never panics
+  claim terminates
   claim @design == old @design
   claim every i, layer in @design.layers {
     @presences[i].is_on == if layer.state == state { is_on } else { (old @presences)[i].is_on }
@@ -92,6 +98,8 @@ pub fn Control.set(edit self, state: State, is_on: Bool, now: Duration) {
 
 // Returns every property's value at this time, and when to ask again.
 pub fn Control.frame(edit self, now: Duration) -> Frame<Property> {
+  claim never panics
+  claim terminates
   claim @design == old @design and @presences == old @presences
   claim result.values.size == @design.base.size
   claim every position, (property, _) in result.values { property == @design.base[position].0 }
@@ -122,9 +130,10 @@ pub fn Control.frame(edit self, now: Duration) -> Frame<Property> {
   @advance(now)
   @retarget()
 
-  values = List.filled_by(@tracks.size, position => {
-    (@design.base[position].0, @tracks[position].transition.value_at(@now))
-  })
+  var values = List<(Property, Value)>()
+  for position, track in @tracks {
+    values.push((@design.base[position].0, track.transition.value_at(@now)))
+  }
 
   Frame { values, next: @next_frame() }
 }
@@ -137,6 +146,8 @@ fn Control.advance(edit self, now: Duration) {
   claim @restarts_only_what_changed(old self)
 
   while @now < now {
+    decreases now.micros() - @now.micros()
+
     // Stopping at each release starts its transitions on time, however late the frame is.
     @retarget()
     @now = min(@next_release() else now, now)

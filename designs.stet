@@ -93,6 +93,7 @@ internal fn Design.winner(self, position: Size, active: [Bool]) -> Winner {
   require position < @base.size, active.size == @layers.size
 
   claim @is_target(position, active, result.value)
+  claim result.value.is_same_kind(@base[position].1)
   claim every value: Value {
     if @is_target(position, active, value) { value == result.value }
   }
@@ -110,6 +111,9 @@ internal fn Design.winner(self, position: Size, active: [Bool]) -> Winner {
 // Returns the timing for a property that passes from one layer to another. It's the higher
 // layer's, since that one's coming or going is what made the difference.
 internal fn Design.timing(self, from: Size?, to: Size?) -> Timing {
+  require if from is some(layer) { layer < @layers.size }
+  require if to is some(layer) { layer < @layers.size }
+
   match (from, to) {
     (some(was), some(now)) if was > now => @layers[was].leave
     (_, some(now)) => @layers[now].enter

@@ -46,7 +46,9 @@ fn Curve.height_at(self, x: Fraction) -> Fraction {
   if x == 0.0 or x == 1.0 { return x }
 
   var t = 0.5, step = 0.25
-  for _ in 0..halvings {
+  for done in 0..halvings {
+    invariant 0.0 <= step <= 0.25 and t.abs() <= 1.0 + F64(done)
+
     t += step.copysign(x - cubic(@x1, @x2, t))
     step /= 2.0
   }

@@ -25,6 +25,8 @@ pub fn Transition.at_rest(value: Value, now: Duration) -> Transition {
 pub fn Transition.is_over(self, now: Duration) -> Bool { now - @started >= @timing.duration }
 
 pub fn Transition.value_at(self, now: Duration) -> Value {
+  claim result.is_same_kind(@target)
+
   // Both ends are returned as they are, since arithmetic might round them.
   if @is_over(now) { return @target }
   if now <= @started { return @from }

@@ -18,6 +18,8 @@ internal fn Value.is_same_kind(self, other: Value) -> Bool {
 pub fn mix(from: Value, to: Value, progress: Fraction) -> Value {
   require from.is_same_kind(to)
 
+  claim result.is_same_kind(to)
+
   match (from, to) {
     (:number(a), :number(b)) => :number(mix_numbers(a, b, progress))
     (:color(a), :color(b)) => :color(mix_colors(a, b, progress))
@@ -26,8 +28,14 @@ pub fn mix(from: Value, to: Value, progress: Fraction) -> Value {
 }
 
 fn mix_numbers(from: Number, to: Number, progress: Fraction) -> Number {
+  claim never panics
+
   // This form can't overflow as `to - from` can, but rounding may carry it just past an end.
-  (from * (1.0 - progress) + to * progress).clamp(min(from, to), max(from, to))
+  rest = 1.0 - progress
+  prove 0.0 <= rest <= 1.0
+  prove (from * rest).is_finite()
+  prove (to * progress).is_finite()
+  (from * rest + to * progress).clamp(min(from, to), max(from, to))
 }
 
 // Each color counts by how opaque it is, as in CSS. Otherwise a fade from transparent black would
@@ -60,6 +68,10 @@ pub fn share_left(from: Value, to: Value, current: Value) -> Fraction {
 
 // Only the ratio of two distances means anything.
 fn distance(from: Value, to: Value) -> F64 {
+  require from.is_same_kind(to)
+
+  claim result >= 0.0
+
   match (from, to) {
     // Halving them first keeps the difference from overflowing.
     (:number(a), :number(b)) => (a / 2.0 - b / 2.0).abs()
