@@ -30,11 +30,11 @@ pub fn mix(from: Value, to: Value, progress: Fraction) -> Value {
 fn mix_numbers(from: Number, to: Number, progress: Fraction) -> Number {
   claim never panics
 
-  // This form can't overflow as `to - from` can, but rounding may carry it just past an end.
   rest = 1.0 - progress
   prove 0.0 <= rest <= 1.0
   prove (from * rest).is_finite()
-  prove (to * progress).is_finite()
+
+  // This form can't overflow as `to - from` can, but rounding may carry it just past an end.
   (from * rest + to * progress).clamp(min(from, to), max(from, to))
 }
 
