@@ -1,0 +1,87 @@
+// Plays a second in the life of a button, and prints a line for each frame that it asks for. The
+// clock is simulated. In an app, the events and the display's refreshes would supply the times.
+
+import colors
+import layers { Control, Design, Frame, Layer, Timing }
+
+type State = hovered | pressed | disabled
+type Property = width | fill
+
+data Event { time: Duration, state: State, is_on: Bool }
+
+const refresh = 20ms
+
+const events: List<Event> = [
+  // The pointer brushes past, and comes back.
+  Event { time: 0ms, state: :hovered, is_on: true },
+  Event { time: 40ms, state: :hovered, is_on: false },
+  Event { time: 200ms, state: :hovered, is_on: true },
+
+  // This tap falls between two refreshes.
+  Event { time: 405ms, state: :pressed, is_on: true },
+  Event { time: 410ms, state: :pressed, is_on: false },
+
+  // The fill turns gray while the width is still on its way back.
+  Event { time: 600ms, state: :disabled, is_on: true },
+]
+
+fn button_design() -> Design<State, Property> {
+  hovered = Layer<State, Property> {
+    state: :hovered,
+    sets: [(:width, :number(30.0)), (:fill, :color(colors.rgb(80, 140, 255)))],
+    enter: Timing(120ms, :ease_in_out),
+    leave: Timing(200ms),
+  }
+
+  pressed = Layer<State, Property> {
+    state: :pressed,
+    sets: [(:width, :number(10.0)), (:fill, :color(colors.rgb(20, 60, 160)))],
+    enter: Timing(50ms, :ease_out),
+    leave: Timing(160ms, :linear),
+    hold: 135ms,
+  }
+
+  disabled = Layer<State, Property> {
+    state: :disabled,
+    sets: [(:fill, :color(colors.rgb(150, 150, 150)))],
+    enter: Timing(80ms),
+    leave: Timing(80ms),
+  }
+
+  Design.new(
+    [(:width, :number(20.0)), (:fill, :color(colors.rgb(40, 100, 220)))],
+    [hovered, pressed, disabled],
+  )
+}
+
+fn print_line(time: Duration, text: Str) {
+  Console.print("{"{time.ms()}".pad_start(4)} ms  {text}")
+}
+
+fn draw(frame: Frame<Property>, time: Duration) {
+  bar = "#".repeat(frame.number(:width).round().to_int_clamped(0, 30))
+  print_line(time, "{frame.color(:fill)} {bar.pad_end(30)} next: {frame.next}")
+}
+
+fn main() {
+  var button = Control.new(button_design(), 0ms)
+  var wake: Duration? = none
+  for tick in 0..1s / refresh {
+    now = refresh * tick
+    for event in events.filter(event => now - refresh < event.time <= now) {
+      print_line(event.time, "{event.state} {if event.is_on { "on" } else { "off" }}")
+      button.set(event.state, event.is_on, event.time)
+      wake = now  // Every change needs a frame.
+    }
+
+    if wake is some(time) and time <= now {
+      frame = button.frame(now)
+      draw(frame, now)
+      wake = match frame.next {
+        :soon => now
+        :at(release) => release
+        :settled => none
+      }
+    }
+  }
+}
