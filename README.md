@@ -1,3 +1,96 @@
 # layers
-Animates a control's properties as overlapping states such as hovered, pressed and disabled come and
-go. SPEC.md describes it.
+A Stet package that animates a control's properties as overlapping states, such as hovered, pressed
+and disabled, come and go. You declare the states and pass in the changes and the time. It returns
+the values to draw, and says when it next needs a frame. It reads no clock and draws nothing.
+
+Add it to your project with `stet add PATH_TO_THIS_FOLDER ui/layers`.
+
+```stet
+import colors
+import ui/layers { Control, Design, Layer, Timing }
+
+type State = hovered | pressed
+type Property = scale | fill
+
+fn main() {
+  base_fill = colors.rgb(40, 100, 220)
+  design = Design<State, Property>.new(
+    [(:scale, :number(1.0)), (:fill, :color(base_fill))],
+    // The layers go from the lowest priority to the highest.
+    [
+      Layer {
+        state: :hovered,
+        sets: [(:scale, :number(1.1)), (:fill, :color(colors.rgb(80, 140, 255)))],
+        enter: Timing(120ms),
+        leave: Timing(200ms),
+      },
+      Layer {
+        state: :pressed,
+        sets: [(:scale, :number(0.9))],
+        enter: Timing(50ms, :ease_out),
+        leave: Timing(150ms),
+        hold: 200ms,
+      },
+    ],
+  )
+
+  var button = Control.new(design, 0ms)
+  button.set(:hovered, true, 0ms)
+  button.set(:pressed, true, 100ms)
+  button.set(:pressed, false, 105ms)
+
+  // The tap is over, but it's still being held. This prints "0.9 #508cff at(300ms)".
+  frame = button.frame(160ms)
+  Console.print("{frame.number(:scale)} {frame.color(:fill)} {frame.next}")
+}
+```
+
+demo/main.stet has a whole frame loop, which prints what it draws.
+
+## The calls
+| Call | What it does |
+|-|-|
+| `Design.new(base, layers)` | Checks a design, which any number of controls can share. It fails with a `DesignError` if something is declared twice, or a layer sets a property that has no base value of the same kind. |
+| `Timing(duration, easing)` | The easing is CSS's `:ease` (the default), `:linear`, `:ease_in`, `:ease_out` or `:ease_in_out`, or `:bezier(Curve { x1, y1, x2, y2 })` with each from 0 to 1, so nothing overshoots. A duration of `0ms` jumps. |
+| `Control.new(design, now, states)` | Makes a control that has already settled in these states, or by default in none. |
+| `control.set(state, is_on, now)` | Turns a state on or off. **Draw a frame after it.** A state with no layer changes nothing. |
+| `control.frame(now)` | Returns the `values`, and `next`, which is `:soon` (at the next refresh), `:at(time)` (when a hold ends) or `:settled` (not until a state changes). |
+| `frame.number(property)`, `frame.color(property)` | Reads one value. It panics if the design has no such property of that kind. |
+
+States and properties are your own variants, or Text. A value is a finite number or a color. A time
+is a Duration from any fixed start, such as `Clock.monotonic() - launched`.
+
+## How it decides
+- **Target.** Each property takes its value from the highest active state that sets it.
+- **Timing.** When a property passes from one state to another, the higher of the two gives the
+  timing: its `enter` if it's taking over, and its `leave` if it's letting go.
+- **Reversal.** A property that turns back to its previous target takes the same share of the timing
+  as it has of the way to go. A quarter of the way back takes a quarter of the time.
+- **Hold.** A state stays active for at least its layer's `hold` after it's turned on. The default
+  is no hold, so give your pressed state one, at least as long as its `enter`.
+- **Time.** Changes at one instant, with no frame between them, count as one. A time that's earlier
+  than one that the control has already been given counts as that later one.
+- **Colors** are mixed in sRGB and weighted by opacity, so a fade from transparent keeps its hue.
+
+## What's proved
+- Once a frame says `:settled`, each property exactly equals the value from the highest state that's
+  on and sets it, or its base value.
+- A change of state leaves every value where it is at that moment, in a design that has no `0ms`
+  timing. In any design, so does each transition whose own timing is longer than that.
+- A property's transition is left untouched for as long as its target stays the same.
+- A state counts toward the targets while it's on or its hold lasts, and no longer.
+- Nothing changes before the time that `:at` names, or after `:settled`, until the next `set`.
+- No transition takes longer than the timing that it was started with.
+- `Design.new` refuses just the designs that are described above.
+- `set` and `frame` never panic, and always return.
+
+The proofs are checked with Int for the states and the properties.
+
+## What's only tested
+The values along the way, which timing applies, how much a reversal is shortened, that the frame
+rate changes nothing, and that a control settles in the end. Generated designs and changes are
+compared with a model that moves a millisecond at a time (tests/model.tests). Colors and easing
+curves are checked against examples.
+
+Numbers that aren't finite, negative timings and holds, and curves outside 0 to 1 are ruled out by
+their types. Where the compiler can't see a value, it's checked at run time, and a bad one panics.
