@@ -9,7 +9,7 @@
 ## What must always hold
 1. Once settled, each property exactly equals the value from the highest active state that sets it,
    or its base value.
-2. An interrupted transition continues from the value on screen.
+2. An interrupted transition continues from the value on screen. Only a timing of 0ms jumps.
 3. A property whose target didn't change is never restarted.
 4. However brief a press is, it stays active for its whole hold, and then lets go.
 5. A transition that reverses midway is shortened, and none takes longer than its timing.

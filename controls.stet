@@ -50,7 +50,8 @@ pub fn Control.new(
   states: [State] = [],
 ) -> Control<State, Property> {
   claim never panics
-  claim result.design == design
+  claim result.design == design and result.now == now
+  claim every presence in result.presences { presence.held_until <= now }
   claim every i, layer in design.layers { result.presences[i].is_on == states.has(layer.state) }
 
   active = design.layers.map(layer => states.has(layer.state))

@@ -25,7 +25,7 @@ pub fn sleep(
   later: Duration,
 ) -> (Frame<Int>, Frame<Int>) {
   claim result.0.values.size == control.design.base.size
-  claim if result.0.next.sleeps_through(later) { result.1.values == result.0.values }
+  claim if result.0.next.sleeps_through(later) { result.1 == result.0 }
 
   before = control.frame(now)
   (before, control.frame(later))

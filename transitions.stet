@@ -26,6 +26,7 @@ pub fn Transition.is_over(self, now: Duration) -> Bool { now - @started >= @timi
 
 pub fn Transition.value_at(self, now: Duration) -> Value {
   claim result.is_same_kind(@target)
+  claim if now - @started >= @timing.duration { result == @target }
 
   // Both ends are returned as they are, since arithmetic might round them.
   if @is_over(now) { return @target }
