@@ -10,6 +10,8 @@ test "the curves are those of CSS" {
   expect material.progress(0.5).is_near(0.775561, 1e-6)
 }
 
+expect Timing(1s) == Timing { duration: 1s, easing: :ease }
+
 test "a curve that turns vertical is followed" {
   steep = Easing.bezier(Curve { x1: 1.0, y1: 0.0, x2: 0.0, y2: 1.0 })
   expect steep.progress(0.5).is_near(0.5, 1e-4)

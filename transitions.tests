@@ -1,3 +1,5 @@
+import colors
+
 const steady = Timing(100ms, :linear)
 
 // Goes from 0 to 100, between 0ms and 100ms.
@@ -56,4 +58,33 @@ test "a third target takes its full time" { expect duration_after([(10.0, 25ms)]
 
 test "going back to a target that was never reached isn't rushed" {
   expect duration_after([(200.0, 10ms), (100.0, 10ms)]) == 90ms
+}
+
+fn Transition.is_near(self, now: Duration, expected: F64) -> Bool {
+  @value_at(now) is :number(number) and number.is_near(expected, 1e-3)
+}
+
+// Halfway through its time, CSS's ease-in has covered 0.315357 of the way.
+test "a transition follows its easing" {
+  var transition = Transition.at_rest(:number(0.0), 0ms)
+  transition.head_for(:number(100.0), Timing(100ms, :ease_in), 1s)
+  expect transition.is_near(1050ms, 31.5357)
+}
+
+test "a shortened reversal follows the whole of its own easing" {
+  var transition = rising()
+  transition.head_for(:number(0.0), Timing(100ms, :ease_in), 40ms)
+  expect transition.timing == Timing(40ms, :ease_in)
+  expect transition.is_near(60ms, 40.0 * (1.0 - 0.315357))
+}
+
+test "a color's reversal is shortened, whichever channel moves" {
+  black = colors.rgb(0, 0, 0)
+  other =
+    each(colors.rgb(200, 0, 0), colors.rgb(0, 200, 0), colors.rgb(0, 0, 200), black.with_alpha(55))
+
+  var transition = Transition.at_rest(:color(black), 0ms)
+  transition.head_for(:color(other), steady, 0ms)
+  transition.head_for(:color(black), steady, 25ms)
+  expect transition.timing.duration == 25ms
 }

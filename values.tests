@@ -31,3 +31,8 @@ test "the share that's left is measured by distance, and is never more than all"
   expect share_left(color("#ff800080"), color("transparent"), color("#ff800020")) == 0.25
   expect share_left(color("#ff000000"), color("#00ff0000"), color("#80800000")) == 1.0
 }
+
+test "each channel counts the same toward a distance" {
+  part = each("#960000", "#009600", "#000096", "#00000069")
+  expect share_left(color("#c8c8c8"), color("#000000"), color(part)) == 0.25
+}
