@@ -139,6 +139,13 @@ test "a pointer that only brushes past leaves as briefly as it came" {
   expect button.frame(75ms).next == :settled
 }
 
+test "a state has no hold unless it's given one" {
+  var button = new_button()
+  button.set(:hovered, true, 0ms)
+  button.set(:hovered, false, 0ms)
+  expect button.frame(0ms).next == :settled
+}
+
 fn tapped(length: Duration) -> Control<State, Property> {
   var button = new_button()
   button.set(:pressed, true, 0ms)

@@ -1,15 +1,65 @@
 // Compares controls of generated designs with a model that moves one millisecond at a time.
 
-import layers { Control, Design, Layer, Timing }
+import arrays
+import colors
+import layers { Control, Curve, Design, Easing, Frame, Layer, NextFrame, Timing, Value }
 
 // There are few of everything, so that states overlap and targets often coincide.
 type Index = Int where 0 <= it <= 2
 type Level = Int where 0 <= it <= 3
 type Wait = Int where 0 <= it <= 25
 
-// A level is 50 units of a property, or 10ms of a timing or a hold.
-type Plan { sets: [Level?; 2], enter: Level, leave: Level, hold: Level }
+// The control points are those that CSS gives for each name.
+table Shape   | easing: Easing | x1: F64 | y1: F64 | x2: F64 | y2: F64 {
+  linear      | :linear        | 0.3     | 0.3     | 0.7     | 0.7
+  ease        | :ease          | 0.25    | 0.1     | 0.25    | 1.0
+  ease_in     | :ease_in       | 0.42    | 0.0     | 1.0     | 1.0
+  ease_out    | :ease_out      | 0.0     | 0.0     | 0.58    | 1.0
+  ease_in_out | :ease_in_out   | 0.42    | 0.0     | 0.58    | 1.0
+  custom      | custom_easing  | 0.4     | 0.1     | 0.2     | 0.9
+}
+
+const custom_easing = Easing.bezier(Curve { x1: 0.4, y1: 0.1, x2: 0.2, y2: 0.9 })
+
+// A level is 10ms of a timing or a hold, or else picks a value from a property's row in `palette`.
+type Pace { length: Level, shape: Shape }
+type Plan { sets: [Level?; 4], enter: Pace, leave: Pace, hold: Level, starts_on: Bool }
 type Step { wait: Wait, state: Index, is_on: Bool, draws: Bool }
+
+// A number has one channel, and a color has red, green, blue and alpha.
+type Channels = List<F64>
+
+// Each property's first value is its base.
+const palette: List<List<Channels>> = [
+  [[0.0], [50.0], [100.0], [150.0]],
+  [[0.0], [50.0], [100.0], [-150.0]],
+  [
+    [0.0, 0.0, 0.0, 255.0],
+    [200.0, 0.0, 0.0, 255.0],
+    [0.0, 0.0, 9.0, 255.0],
+    [255.0, 90.0, 40.0, 255.0],
+  ],
+  [
+    [0.0, 0.0, 0.0, 0.0],
+    [255.0, 128.0, 0.0, 255.0],
+    [20.0, 240.0, 160.0, 64.0],
+    [20.0, 60.0, 250.0, 200.0],
+  ],
+]
+
+fn value_of(channels: Channels) -> Value {
+  if channels is [number] { return :number(number) }
+
+  bytes = channels.map(channel => u8(channel.to_int() else panic("not a channel")))
+  :color(colors.rgb(bytes[0], bytes[1], bytes[2]).with_alpha(bytes[3]))
+}
+
+fn channels_in(frame: Frame<Int>, property: Int) -> Channels {
+  if palette[property][0].size == 1 { return [frame.number(property)] }
+
+  color = frame.color(property)
+  [color.red(), color.green(), color.blue(), color.alpha()].map(byte => F64(byte))
+}
 
 fn design_of(plans: [Plan]) -> Design<Int, Int> {
   var declared = List<Layer<Int, Int>>()
@@ -17,36 +67,111 @@ fn design_of(plans: [Plan]) -> Design<Int, Int> {
     var layer = Layer<Int, Int> {
       state,
       sets: [],
-      enter: Timing(plan.enter * 10ms, :linear),
-      leave: Timing(plan.leave * 10ms, :linear),
+      enter: Timing(plan.enter.length * 10ms, plan.enter.shape.easing),
+      leave: Timing(plan.leave.length * 10ms, plan.leave.shape.easing),
       hold: plan.hold * 10ms,
     }
 
     for property, setting in plan.sets {
-      if setting is some(level) { layer.sets.push((property, :number(F64(level * 50)))) }
+      if setting is some(level) {
+        layer.sets.push((property, value_of(palette[property][level])))
+      }
     }
 
     declared.push(layer)
   }
 
-  Design.new([(0, :number(0.0)), (1, :number(0.0))], declared)
+  base = List.filled_by(palette.size, property => (Int(property), value_of(palette[property][0])))
+  Design.new(base, declared)
 }
 
-// An owner of -1 is the base. The speed is in units per millisecond.
+fn between(from: F64, to: F64, share: F64) -> F64 { from + (to - from) * share }
+
+// Splits the curve in two by de Casteljau's rule, and keeps the half that this time falls in.
+fn Shape.progress(self, time: F64) -> F64 {
+  var xs = [0.0, @x1, @x2, 1.0], ys = [0.0, @y1, @y2, 1.0]
+  for _ in 0..32 {
+    is_early = time < half(xs, true)[3]
+    xs = half(xs, is_early)
+    ys = half(ys, is_early)
+  }
+
+  between(ys[0], ys[3], 0.5)
+}
+
+fn half(points: [F64; 4], is_early: Bool) -> [F64; 4] {
+  [a, b, c, d] = points
+  middle = (a + 3.0 * b + 3.0 * c + d) / 8.0
+  if is_early {
+    [a, (a + b) / 2.0, (a + 2.0 * b + c) / 4.0, middle]
+  } else {
+    [middle, (b + 2.0 * c + d) / 4.0, (c + d) / 2.0, d]
+  }
+}
+
+// Colors are mixed and measured with their alpha multiplied in, as CSS mixes them.
+fn premultiplied(channels: Channels) -> Channels {
+  [red, green, blue, alpha] = channels else return channels
+  [red * alpha, green * alpha, blue * alpha, 255.0 * alpha]
+}
+
+fn distance(from: Channels, to: Channels) -> F64 {
+  var total = 0.0
+  for i, start in premultiplied(from) { total += (premultiplied(to)[i] - start).abs() }
+  total
+}
+
+// An owner of -1 is the base. Times are in microseconds, which is what a reversal is rounded to.
 type Mover {
-  value: F64 = 0.0,
-  target: F64 = 0.0,
-  came_from: F64 = 0.0,
-  speed: F64 = 0.0,
-  owner: Int = -1,
+  owner: Int,
+  start: Channels,
+  target: Channels,
+  came_from: Channels,
+  shape: Shape = :linear,
+  elapsed: F64 = 0.0,
+  length: F64 = 0.0,
+}
+
+fn Mover.is_moving(self) -> Bool { @elapsed < @length }
+
+fn Mover.expect_shown(self, shown: Channels) {
+  if not @is_moving() or @elapsed == 0.0 {
+    expect shown == if @is_moving() { @start } else { @target }
+    return
+  }
+
+  progress = @shape.progress(@elapsed / @length)
+  (from, to) = (premultiplied(@start), premultiplied(@target))
+  mixed = List.filled_by(from.size, i => between(from[i], to[i], progress))
+  if mixed is [number] {
+    expect shown[0].is_near(number, 1e-4)
+    return
+  }
+
+  // A channel is rounded to a whole number. A color that can't be seen may have any hue.
+  alpha = mixed[3] / 255.0
+  expect shown[3].is_near(alpha, 0.51)
+  for i in 0..3 {
+    expect alpha == 0.0 or shown[i].is_near(mixed[i] / alpha, 0.51)
+  }
 }
 
 type Model {
   plans: [Plan; 3],
-  now: Int = 0,
-  is_on: [Bool; 3] = [false; 3],
+  now: Duration = 0ms,
+  is_on: [Bool; 3],
   hold_left: [Int; 3] = [0; 3],
-  movers: [Mover; 2] = [Mover {}; 2],
+  movers: List<Mover> = [],
+}
+
+fn Model.new(plans: [Plan; 3]) -> Model {
+  var model = Model { plans, is_on: arrays.map(plans, plan => plan.starts_on) }
+  for property in 0..palette.size {
+    (owner, target) = model.winner(property)
+    model.movers.push(Mover { owner, start: target, target, came_from: target })
+  }
+
+  model
 }
 
 fn Model.set(edit self, state: Index, is_on: Bool) {
@@ -54,74 +179,96 @@ fn Model.set(edit self, state: Index, is_on: Bool) {
   @is_on[state] = is_on
 }
 
-fn Model.aim(edit self) {
-  for property, edit mover in @movers {
-    var owner = -1, target = 0.0
-    for state, plan in @plans {
-      if (@is_on[state] or @hold_left[state] > 0) and plan.sets[property] is some(level) {
-        owner = state
-        target = F64(level * 50)
-      }
+fn Model.winner(self, property: Int) -> (Int, Channels) {
+  var owner = -1, chosen = 0
+  for state, plan in @plans {
+    if (@is_on[state] or @hold_left[state] > 0) and plan.sets[property] is some(level) {
+      owner = state
+      chosen = level
     }
-
-    if target != mover.target {
-      length = 10
-        * if owner > mover.owner { @plans[owner].enter } else { @plans[mover.owner].leave }
-      if length == 0 { mover.value = target }
-
-      // Turning back goes as fast as it would have from the far end.
-      var way = (target - mover.value).abs()
-      if target == mover.came_from { way = max(way, (target - mover.target).abs()) }
-
-      mover.speed = if length == 0 { 0.0 } else { way / F64(length) }
-      mover.came_from = mover.target
-      mover.target = target
-    }
-
-    mover.owner = owner
   }
+
+  (owner, palette[property][chosen])
 }
 
-fn Model.tick(edit self) {
-  @aim()
-  @now += 1
+// A new transition starts from what's on screen, once that has been checked against the old one.
+// So the model doesn't have to round as the control does.
+fn Model.aim(edit self, property: Int, shown: Channels) {
+  (owner, target) = @winner(property)
+  edit mover = @movers[property]
+  if target != mover.target {
+    pace = if owner > mover.owner { @plans[owner].enter } else { @plans[mover.owner].leave }
+    if pace.length > 0 { mover.expect_shown(shown) }
+
+    // Turning back takes the share of the time that it has of the way, and is never a jump.
+    var length = F64(pace.length * 10_000)
+    (way, whole_way) = (distance(shown, target), distance(mover.target, target))
+    if length > 0.0 and target == mover.came_from and way < whole_way {
+      length = max((length * (way / whole_way)).round(), 1.0)
+    }
+
+    if shown == target { length = 0.0 }
+    mover = Mover {
+      owner,
+      start: shown,
+      target,
+      came_from: mover.target,
+      shape: pace.shape,
+      length,
+    }
+  }
+
+  mover.owner = owner
+}
+
+fn Model.next(self) -> NextFrame {
+  if @movers.any(mover => mover.is_moving()) { return :soon }
+
+  for wait in 1..=30 {
+    for state, left in @hold_left {
+      if left == wait and not @is_on[state] { return :at(@now + wait * 1ms) }
+    }
+  }
+
+  :settled
+}
+
+fn Model.compare(edit self, edit control: Control<Int, Int>) {
+  frame = control.frame(@now)
+  for property in 0..palette.size {
+    shown = channels_in(frame, property)
+    @aim(property, shown)
+    @movers[property].expect_shown(shown)
+  }
+
+  expect frame.next == @next()
+}
+
+// Every millisecond is compared, but on a copy, so that the control is only drawn when a step says.
+fn Model.tick(edit self, control: Control<Int, Int>) {
+  var drawn = copy control
+  @compare(edit drawn)
+
+  @now += 1ms
   for edit left in @hold_left { left = max(left - 1, 0) }
-  for edit mover in @movers {
-    gap = mover.target - mover.value
-    mover.value = if gap.abs() <= mover.speed {
-      mover.target
-    } else {
-      mover.value + mover.speed * gap.sign()
-    }
-  }
-}
-
-// A control rounds a reversal to a microsecond, in which a value moves 0.015 at most.
-const tolerance = 0.05
-
-fn compare(edit control: Control<Int, Int>, edit model: Model) {
-  frame = control.frame(model.now * 1ms)
-  model.aim()
-  for property, mover in model.movers {
-    expect frame.number(property).is_near(mover.value, tolerance)
-    expect if frame.next is not :soon { frame.number(property) == mover.target }
-  }
+  for edit mover in @movers { mover.elapsed += 1000.0 }
 }
 
 test "a control agrees with the model" (plans: [Plan; 3], steps: List<Step>) {
-  var control = Control.new(design_of(plans), 0ms), model = Model { plans }
+  states = [0, 1, 2].filter(state => plans[state].starts_on)
+  var control = Control.new(design_of(plans), 0ms, states), model = Model.new(plans)
   for step in steps {
-    for _ in 0..step.wait { model.tick() }
-    control.set(step.state, step.is_on, model.now * 1ms)
+    for _ in 0..step.wait { model.tick(control) }
+    control.set(step.state, step.is_on, model.now)
     model.set(step.state, step.is_on)
-    if step.draws { compare(edit control, edit model) }
+    if step.draws { model.compare(edit control) }
   }
 
   // This is as long as the longest hold and the longest transition together.
   for _ in 0..60 {
-    model.tick()
-    compare(edit control, edit model)
+    model.tick(control)
+    model.compare(edit control)
   }
 
-  expect control.frame(model.now * 1ms).next == :settled
+  expect control.frame(model.now).next == :settled
 }
