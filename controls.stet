@@ -110,6 +110,11 @@ pub fn Control.frame(edit self, now: Duration) -> Frame<Property> {
     value == @tracks[position].transition.value_at(@now)
   }
 
+  // No value overshoots its target, or backs away past where it started.
+  claim every position, (_, value) in result.values {
+    value.is_between(@tracks[position].transition.from, @tracks[position].transition.target)
+  }
+
   claim @continues_from(old self)
   claim @restarts_only_what_changed(old self)
 

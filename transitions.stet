@@ -5,7 +5,7 @@ import ./values { Value }
 
 // A value is worked out from the time alone, so the frame rate has no effect on it.
 pub type Transition {
-  from: Value,
+  pub readonly from: Value,
   pub readonly target: Value,
   previous_target: Value,
   pub readonly started: Duration,
@@ -26,6 +26,7 @@ pub fn Transition.is_over(self, now: Duration) -> Bool { now - @started >= @timi
 
 pub fn Transition.value_at(self, now: Duration) -> Value {
   claim result.is_same_kind(@target)
+  claim result.is_between(@from, @target)
   claim if now - @started >= @timing.duration { result == @target }
 
   // Both ends are returned as they are, since arithmetic might round them.
@@ -43,6 +44,7 @@ pub fn Transition.head_for(edit self, target: Value, timing: Timing, now: Durati
   claim @target == target
   claim if target == old @target { identical(self, old self) }
   claim if timing.duration > 0ms { @value_at(now) == (old self).value_at(now) }
+  claim if target != old @target { @from == (old self).value_at(now) }
   claim if target != old @target { @started == now and @timing.duration <= timing.duration }
 
   if target == @target { return }

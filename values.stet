@@ -19,6 +19,7 @@ pub fn mix(from: Value, to: Value, progress: Fraction) -> Value {
   require from.is_same_kind(to)
 
   claim result.is_same_kind(to)
+  claim result.is_between(from, to)
 
   match (from, to) {
     (:number(a), :number(b)) => :number(mix_numbers(a, b, progress))
@@ -29,6 +30,7 @@ pub fn mix(from: Value, to: Value, progress: Fraction) -> Value {
 
 fn mix_numbers(from: Number, to: Number, progress: Fraction) -> Number {
   claim never panics
+  claim min(from, to) <= result <= max(from, to)
 
   rest = 1.0 - progress
   prove 0.0 <= rest <= 1.0
@@ -41,6 +43,11 @@ fn mix_numbers(from: Number, to: Number, progress: Fraction) -> Number {
 // Each color counts by how opaque it is, as in CSS. Otherwise a fade from transparent black would
 // pass through gray.
 fn mix_colors(from: Color, to: Color, progress: Fraction) -> Color {
+  claim lies_between(result.red(), from.red(), to.red())
+  claim lies_between(result.green(), from.green(), to.green())
+  claim lies_between(result.blue(), from.blue(), to.blue())
+  claim lies_between(result.alpha(), from.alpha(), to.alpha())
+
   from_weight = F64(from.alpha()) * (1.0 - progress)
   to_weight = F64(to.alpha()) * progress
   alpha = from_weight + to_weight
@@ -53,7 +60,22 @@ fn mix_colors(from: Color, to: Color, progress: Fraction) -> Color {
 }
 
 fn mix_channels(from: u8, to: u8, progress: F64) -> u8 {
-  u8((F64(from) + (F64(to) - F64(from)) * progress).round().to_int_clamped(0, 255))
+  proved require 0.0 <= progress <= 1.0
+
+  claim lies_between(result, from, to)
+
+  exact = F64(from) + (F64(to) - F64(from)) * progress
+  rounded = exact.round().to_int_clamped(0, 255)
+
+  // The float's error is too small to round it to the next whole number past either end.
+  spec low = F64(min(from, to))
+  spec high = F64(max(from, to))
+  prove low - 0.1 <= exact <= high + 0.1 by { cases from <= to }
+  prove low - 0.7 <= F64(rounded) <= high + 0.7
+  prove if rounded < min(from, to) { F64(rounded) <= low - 0.9 }
+  prove if rounded > max(from, to) { F64(rounded) >= high + 0.9 }
+
+  u8(rounded)
 }
 
 // Returns how much of the way from `from` to `to` is left for a value that's now `current`. If it's
@@ -90,3 +112,19 @@ fn color_distance(a: Color, b: Color) -> Int {
   blue = a_weight * a.blue() - b_weight * b.blue()
   red.abs() + green.abs() + blue.abs() + 255 * (a_weight - b_weight).abs()
 }
+
+// The claims above are written in terms of these definitions, which are never compiled.
+
+// A color is between two others if each of its channels is.
+internal spec fn Value.is_between(self, from: Value, to: Value) -> Bool {
+  match (self, from, to) {
+    (:number(x), :number(a), :number(b)) => a <= x <= b or b <= x <= a
+    (:color(x), :color(a), :color(b)) => lies_between(x.red(), a.red(), b.red())
+      and lies_between(x.green(), a.green(), b.green())
+      and lies_between(x.blue(), a.blue(), b.blue())
+      and lies_between(x.alpha(), a.alpha(), b.alpha())
+    else => false
+  }
+}
+
+spec fn lies_between(x: Int, a: Int, b: Int) -> Bool { a <= x <= b or b <= x <= a }
