@@ -211,6 +211,7 @@ spec fn Control.active_at(self, time: Duration) -> [Bool] {
 spec fn Control.is_on_course(self) -> Bool {
   every position, track in @tracks {
     @design.is_target(position, @active_at(@now), track.transition.target)
+      and @design.is_owner(position, @active_at(@now), track.layer)
   }
 }
 

@@ -93,6 +93,7 @@ internal fn Design.winner(self, position: Size, active: [Bool]) -> Winner {
   require position < @base.size, active.size == @layers.size
 
   claim @is_target(position, active, result.value)
+  claim @is_owner(position, active, result.layer)
   claim result.value.is_same_kind(@base[position].1)
   claim every value: Value {
     if @is_target(position, active, value) { value == result.value }
@@ -113,6 +114,12 @@ internal fn Design.winner(self, position: Size, active: [Bool]) -> Winner {
 internal fn Design.timing(self, from: Size?, to: Size?) -> Timing {
   require if from is some(layer) { layer < @layers.size }
   require if to is some(layer) { layer < @layers.size }
+
+  spec from_rank = rank(from)
+  spec to_rank = rank(to)
+
+  claim if to_rank > from_rank { result == @layers[to_rank].enter }
+  claim if to_rank < from_rank { result == @layers[from_rank].leave }
 
   match (from, to) {
     (some(was), some(now)) if was > now => @layers[was].leave
@@ -162,6 +169,22 @@ internal spec fn Design.is_target(self, position: Int, active: [Bool], value: Va
         and (any setting in @layers[i].sets { setting.0 == property and setting.1 == value })
         and every j in i + 1..@layers.size { not (active[j] and @layers[j].mentions(property)) }
     }
+}
+
+// Whether this is that highest layer, or none if there's no such layer.
+internal spec fn Design.is_owner(self, position: Int, active: [Bool], owner: Size?) -> Bool {
+  (property, _) = @base.get(position) else return false
+  if active.size != @layers.size or rank(owner) >= @layers.size { return false }
+
+  (if owner is some(i) { active[i] and @layers[i].mentions(property) })
+    and every j in rank(owner) + 1..@layers.size {
+      not (active[j] and @layers[j].mentions(property))
+    }
+}
+
+// The base ranks below every layer.
+spec fn rank(layer: Size?) -> Int {
+  if layer is some(index) { index } else { -1 }
 }
 
 spec fn Layer.mentions(self, property: Property) -> Bool {

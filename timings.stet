@@ -19,6 +19,12 @@ pub fn Timing.new(duration: Length, easing: Easing = :ease) -> Timing {
 // Returns the timing for a part of the way. It never shrinks to nothing, which would be a jump.
 internal fn Timing.shortened(self, share: Fraction) -> Timing {
   claim result.duration <= @duration and (result.duration == 0ms) == (@duration == 0ms)
+  claim result.easing == @easing
+
+  // It's that share, to the nearest microsecond. A float can count every one of those in a year.
+  claim if 0ms < @duration <= 24h * 365 {
+    (F64(result.duration.micros()) - max(F64(@duration.micros()) * share, 1.0)).abs() <= 0.6
+  }
 
   if @duration == 0ms { return self }
 

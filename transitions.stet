@@ -46,6 +46,7 @@ pub fn Transition.head_for(edit self, target: Value, timing: Timing, now: Durati
   claim if timing.duration > 0ms { @value_at(now) == (old self).value_at(now) }
   claim if target != old @target { @from == (old self).value_at(now) }
   claim if target != old @target { @started == now and @timing.duration <= timing.duration }
+  claim identical(self, (old self).turned_toward(target, timing, now))
 
   if target == @target { return }
 
@@ -61,6 +62,30 @@ pub fn Transition.head_for(edit self, target: Value, timing: Timing, now: Durati
 
   self = Transition {
     from,
+    target,
+    previous_target: @target,
+    started: now,
+    timing: timing.shortened(share),
+  }
+}
+
+// The claims above are written in terms of this definition, which is never compiled.
+
+// A new target gets the timing as it's given, and only a return to the previous one is shortened.
+internal spec fn Transition.turned_toward(
+  self,
+  target: Value,
+  timing: Timing,
+  now: Duration,
+) -> Transition {
+  if target == @target or not target.is_same_kind(@target) { return self }
+
+  shown = @value_at(now)
+  if shown == target { return Transition.at_rest(target, now) }
+
+  share = if target == @previous_target { values.share_left(@target, target, shown) } else { 1.0 }
+  Transition {
+    from: shown,
     target,
     previous_target: @target,
     started: now,

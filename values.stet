@@ -104,6 +104,12 @@ fn distance(from: Value, to: Value) -> F64 {
 
 // Channels are weighted by opacity, as they are in a mix, so that half of a mix is half as far.
 fn color_distance(a: Color, b: Color) -> Int {
+  // Any difference that can be seen counts.
+  claim (result == 0)
+    == (a.alpha() == b.alpha()
+      and (a.alpha() == 0
+        or (a.red() == b.red() and a.green() == b.green() and a.blue() == b.blue())))
+
   a_weight = Int(a.alpha())
   b_weight = Int(b.alpha())
 
