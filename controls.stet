@@ -1,5 +1,7 @@
 // One control on the screen: which states it's in, and where each property has got to.
 
+part proofs/controls
+
 import colors { Color }
 import ./designs { Design }
 import ./transitions { Transition }
@@ -20,7 +22,7 @@ type Track { layer: Size?, transition: Transition }
 
 pub type Control<State: Key + Copy + Owned, Property: Key + Copy + Owned> {
   pub readonly design: Design<State, Property>,
-  now: Duration,
+  internal readonly now: Duration,
   presences: List<Presence>,  // One for each layer.
   tracks: List<Track>,        // One for each property.
 }
@@ -86,6 +88,7 @@ pub fn Control.set(edit self, state: State, is_on: Bool, now: Duration) {
   claim @now == max(old @now, now)
   claim @continues_from(old self)
   claim @restarts_only_what_changed(old self)
+  claim @has_arrived_from(old self)
 
   @advance(now)
 
@@ -117,6 +120,10 @@ pub fn Control.frame(edit self, now: Duration) -> Frame<Property> {
 
   claim @continues_from(old self)
   claim @restarts_only_what_changed(old self)
+
+  // However late this frame is, it's as if there had been one every microsecond.
+  claim every position, track in @tracks { identical(track, (old self).track_at(position, @now)) }
+  claim @has_same_future(old self) by { future_is_kept(old self, self) }
 
   // A state counts for as long as it's on or held, and no longer.
   claim @is_on_course()
@@ -150,13 +157,22 @@ fn Control.advance(edit self, now: Duration) {
   claim @now == max(old @now, now)
   claim if now <= old @now { identical(self, old self) }
   claim @restarts_only_what_changed(old self)
+  claim @has_arrived_from(old self)
 
   while @now < now {
     decreases now.micros() - @now.micros()
+    invariant (old @now) <= @now and @has_arrived_from(old self)
 
     // Stopping at each release starts its transitions on time, however late the frame is.
+    spec from = @now
     @retarget()
     @now = min(@next_release() else now, now)
+
+    prove every position in 0..@tracks.size {
+      identical((old self).track_before(position, @now), (old self).track_at(position, from))
+    } by {
+      stays_between_releases(old self, position, from, @now)
+    }
   }
 }
 
@@ -164,6 +180,9 @@ fn Control.retarget(edit self) {
   claim @is_on_course()
   claim @continues_from(old self)
   claim @restarts_only_what_changed(old self)
+  claim every position, track in @tracks {
+    identical(track, (old self).steered(position, (old @tracks)[position], @now))
+  }
 
   active = @presences.map(presence => presence.is_active(@now))
   for position, edit track in @tracks {
@@ -213,6 +232,61 @@ spec fn Control.is_on_course(self) -> Bool {
     @design.is_target(position, @active_at(@now), track.transition.target)
       and @design.is_owner(position, @active_at(@now), track.layer)
   }
+}
+
+// What becomes of a property if no state is set, and a frame is drawn every microsecond.
+spec fn Control.track_at(self, position: Int, time: Duration) -> Track {
+  require 0 <= position < @tracks.size
+
+  @steered(position, @track_before(position, time), time)
+}
+
+// The same, just before the frame at this time.
+spec fn Control.track_before(self, position: Int, time: Duration) -> Track {
+  require 0 <= position < @tracks.size
+  decreases time.micros() - @now.micros()
+
+  claim @suits(position, result)
+
+  if time <= @now { return @tracks[position] }
+  @steered(position, @track_before(position, time - 1us), time - 1us)
+}
+
+spec fn Control.steered(self, position: Int, track: Track, time: Duration) -> Track {
+  require @suits(position, track)
+
+  claim @suits(position, result)
+
+  winner = @design.winner(position, @active_at(time))
+  timing = @design.timing(track.layer, winner.layer)
+  Track {
+    layer: winner.layer,
+    transition: track.transition.turned_toward(winner.value, timing, time),
+  }
+}
+
+spec fn Control.suits(self, position: Int, track: Track) -> Bool {
+  0 <= position < @design.base.size
+    and track.transition.target.is_same_kind(@design.base[position].1)
+    and if track.layer is some(layer) { layer < @design.layers.size }
+}
+
+spec fn Control.has_arrived_from(self, before: Control<State, Property>) -> Bool {
+  @tracks.size == before.tracks.size
+    and every position, track in @tracks { identical(track, before.track_before(position, @now)) }
+}
+
+internal spec fn Control.has_same_future(self, before: Control<State, Property>) -> Bool {
+  identical(@design, before.design)
+    and @presences == before.presences
+    and before.now <= @now
+    and every position in 0..@tracks.size {
+      every time: Duration {
+        if @now <= time {
+          identical(@track_at(position, time), before.track_at(position, time))
+        }
+      }
+    }
 }
 
 internal spec fn NextFrame.sleeps_through(self, time: Duration) -> Bool {

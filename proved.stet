@@ -30,3 +30,47 @@ pub fn sleep(
   before = control.frame(now)
   (before, control.frame(later))
 }
+
+// However many frames come first, a frame at the same time shows the same.
+pub fn draw_late(
+  edit control: Control<Int, Int>,
+  times: [Duration],
+  now: Duration,
+) -> (Frame<Int>, Frame<Int>) {
+  claim if every time in times { time <= now } { result.0 == result.1 }
+
+  var often = copy control
+  draw_at(edit often, times)
+  (often.frame(now), control.frame(now))
+}
+
+// Nor do earlier frames alter what a change of state does, and so anything that follows it.
+pub fn set_late(
+  edit control: Control<Int, Int>,
+  times: [Duration],
+  state: Int,
+  is_on: Bool,
+  now: Duration,
+) -> Control<Int, Int> {
+  claim if (old control).now < now and every time in times { time < now } {
+    identical(result, control)
+  }
+
+  var often = copy control
+  draw_at(edit often, times)
+  often.set(state, is_on, now)
+  control.set(state, is_on, now)
+  often
+}
+
+fn draw_at(edit control: Control<Int, Int>, times: [Duration]) {
+  claim control.has_same_future(old control)
+  claim control.now == (old control).now or times.has(control.now)
+
+  for time in times {
+    invariant control.has_same_future(old control)
+    invariant control.now == (old control).now or times.has(control.now)
+
+    _ = control.frame(time)
+  }
+}

@@ -1,0 +1,66 @@
+part of controls
+
+// Between one release and the next, a frame finds nothing to change.
+proof fn stays_between_releases<State: Key + Copy + Owned, Property: Key + Copy + Owned>(
+  control: Control<State, Property>,
+  position: Int,
+  from: Duration,
+  to: Duration,
+) {
+  require 0 <= position < control.tracks.size, control.now <= from < to
+  require every presence in control.presences {
+    presence.is_on or not (from < presence.held_until < to)
+  }
+
+  decreases to.micros() - from.micros()
+
+  claim identical(control.track_before(position, to), control.track_at(position, from))
+
+  if from < to - 1us {
+    stays_between_releases(control, position, from, to - 1us)
+    prove control.active_at(to - 1us) == control.active_at(from)
+  }
+}
+
+// Two controls that agree at one moment go on agreeing.
+proof fn future_is_kept<State: Key + Copy + Owned, Property: Key + Copy + Owned>(
+  before: Control<State, Property>,
+  after: Control<State, Property>,
+) {
+  require identical(after.design, before.design), after.presences == before.presences
+  require before.now <= after.now
+  require every position, track in after.tracks {
+    identical(track, before.track_at(position, after.now))
+  }
+
+  claim after.has_same_future(before)
+
+  prove every position in 0..after.tracks.size {
+    every time: Duration {
+      if after.now <= time {
+        identical(after.track_at(position, time), before.track_at(position, time))
+      }
+    }
+  } by {
+    agree_at(before, after, position, time)
+  }
+}
+
+proof fn agree_at<State: Key + Copy + Owned, Property: Key + Copy + Owned>(
+  before: Control<State, Property>,
+  after: Control<State, Property>,
+  position: Int,
+  time: Duration,
+) {
+  require identical(after.design, before.design), after.presences == before.presences
+  require 0 <= position < after.tracks.size, before.now <= after.now
+  require identical(after.tracks[position], before.track_at(position, after.now))
+  decreases time.micros() - after.now.micros()
+
+  claim if after.now <= time {
+    identical(after.track_at(position, time), before.track_at(position, time))
+  }
+
+  if after.now < time { agree_at(before, after, position, time - 1us) }
+  prove after.active_at(time) == before.active_at(time)
+}
