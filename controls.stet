@@ -33,6 +33,7 @@ pub type Control<State: Key + Copy + Owned, Property: Key + Copy + Owned> {
   claim every position, track in @tracks {
     match track.layer {
       some(layer) => layer < @design.layers.size
+        and @design.layers[layer].gives(@design.base[position].0, track.transition.target)
       none => track.transition.target == @design.base[position].1
     }
   }
@@ -256,6 +257,7 @@ spec fn Control.steered(self, position: Int, track: Track, time: Duration) -> Tr
   require @suits(position, track)
 
   claim @suits(position, result)
+  claim @joins(track, result, time)
 
   winner = @design.winner(position, @active_at(time))
   timing = @design.timing(track.layer, winner.layer)
@@ -268,7 +270,11 @@ spec fn Control.steered(self, position: Int, track: Track, time: Duration) -> Tr
 spec fn Control.suits(self, position: Int, track: Track) -> Bool {
   0 <= position < @design.base.size
     and track.transition.target.is_same_kind(@design.base[position].1)
-    and if track.layer is some(layer) { layer < @design.layers.size }
+    and match track.layer {
+      some(layer) => layer < @design.layers.size
+        and @design.layers[layer].gives(@design.base[position].0, track.transition.target)
+      none => track.transition.target == @design.base[position].1
+    }
 }
 
 spec fn Control.has_arrived_from(self, before: Control<State, Property>) -> Bool {
@@ -297,14 +303,30 @@ internal spec fn NextFrame.sleeps_through(self, time: Duration) -> Bool {
   }
 }
 
-// If no time has passed, no value has changed. A timing of no length is meant to jump.
+// No value has jumped, either now or at any time since, such as when a hold ended.
 spec fn Control.continues_from(self, before: Control<State, Property>) -> Bool {
-  if @now == before.now and @design.is_gradual() {
-    every position, track in @tracks {
-      before.tracks.get(position) is some(earlier)
-        and track.transition.value_at(@now) == earlier.transition.value_at(@now)
+  @tracks.size == before.tracks.size and every position, track in @tracks {
+    before.joins(before.track_before(position, @now), track, @now) and every time: Duration {
+      if before.now <= time < @now {
+        before.joins(before.track_before(position, time), before.track_at(position, time), time)
+      }
     }
   }
+}
+
+// One track takes up from the other's value, unless the timing between them is meant to jump.
+spec fn Control.joins(self, earlier: Track, later: Track, time: Duration) -> Bool {
+  later.transition.value_at(time) == earlier.transition.value_at(time)
+    or @design.is_instant(earlier.layer, later.layer)
+}
+
+// Where the transition that's under way will have got to.
+internal spec fn Control.projected(self, position: Int, time: Duration) -> Value? {
+  @tracks.get(position).map(track => track.transition.value_at(time))
+}
+
+internal spec fn Control.lets_go_at(self, layer: Int, time: Duration) -> Bool {
+  @presences.get(layer) is some(presence) and not presence.is_on and presence.held_until == time
 }
 
 // A property's transition is untouched if no other target has applied to it at any time since.

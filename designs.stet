@@ -166,7 +166,7 @@ internal spec fn Design.is_target(self, position: Int, active: [Bool], value: Va
       and every i, layer in @layers { not (active[i] and layer.mentions(property)) })
     or any i in 0..@layers.size {
       active[i]
-        and (any setting in @layers[i].sets { setting.0 == property and setting.1 == value })
+        and @layers[i].gives(property, value)
         and every j in i + 1..@layers.size { not (active[j] and @layers[j].mentions(property)) }
     }
 }
@@ -183,7 +183,7 @@ internal spec fn Design.is_owner(self, position: Int, active: [Bool], owner: Siz
 }
 
 // The base ranks below every layer.
-spec fn rank(layer: Size?) -> Int {
+internal spec fn rank(layer: Size?) -> Int {
   if layer is some(index) { index } else { -1 }
 }
 
@@ -191,6 +191,18 @@ spec fn Layer.mentions(self, property: Property) -> Bool {
   any setting in @sets { setting.0 == property }
 }
 
-internal spec fn Design.is_gradual(self) -> Bool {
-  every layer in @layers { layer.enter.duration > 0ms and layer.leave.duration > 0ms }
+internal spec fn Layer.gives(self, property: Property, value: Value) -> Bool {
+  any setting in @sets { setting.0 == property and setting.1 == value }
+}
+
+// Whether a property passes from one layer to the other by a timing of no length.
+internal spec fn Design.is_instant(self, from: Size?, to: Size?) -> Bool {
+  higher = @layers.get(max(rank(from), rank(to))) else return false
+  (rank(to) > rank(from) and higher.enter.duration == 0ms)
+    or (rank(to) < rank(from) and higher.leave.duration == 0ms)
+}
+
+// Whether this layer sets a property, and takes no time to come on, or else to go off.
+internal spec fn Layer.snaps(self, property: Property, is_on: Bool) -> Bool {
+  @mentions(property) and (if is_on { @enter } else { @leave }).duration == 0ms
 }

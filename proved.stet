@@ -3,7 +3,8 @@
 
 import ./controls { Control, Frame }
 
-// A change of state leaves every value on screen where it was.
+// A change of state leaves every value on screen where it was, unless that very state sets the
+// property, and has a timing of 0ms in that direction.
 pub fn interrupt(
   edit control: Control<Int, Int>,
   state: Int,
@@ -11,11 +12,36 @@ pub fn interrupt(
   now: Duration,
 ) -> (Frame<Int>, Frame<Int>) {
   claim result.0.values.size == control.design.base.size
-  claim if (old control).design.is_gradual() { result.1.values == result.0.values }
+  claim result.1.values.size == control.design.base.size
+  claim every position, (property, _) in control.design.base {
+    result.1.values[position] == result.0.values[position] or any layer in control.design.layers {
+      layer.state == state and layer.snaps(property, is_on)
+    }
+  }
 
   before = control.frame(now)
+  spec drawn = control
   control.set(state, is_on, now)
-  (before, control.frame(now))
+  after = control.frame(now)
+  proof controls.jumps_have_causes(drawn, control)
+  (before, after)
+}
+
+// From one microsecond to the next, each value only goes where its transition was taking it, unless
+// a state that sets it ends its hold just then, and leaves in 0ms.
+pub fn tick(edit control: Control<Int, Int>, now: Duration) -> (Control<Int, Int>, Frame<Int>) {
+  claim result.1.values.size == control.design.base.size
+  claim every position, (property, value) in result.1.values {
+    result.0.projected(position, control.now) == value or any i, layer in control.design.layers {
+      control.lets_go_at(i, control.now) and layer.snaps(property, false)
+    }
+  }
+
+  _ = control.frame(now)
+  before = copy control
+  after = control.frame(control.now + 1us)
+  proof controls.jumps_have_causes(before, control)
+  (before, after)
 }
 
 // An app that sleeps for as long as it's told to misses nothing.

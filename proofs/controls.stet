@@ -64,3 +64,28 @@ proof fn agree_at<State: Key + Copy + Owned, Property: Key + Copy + Owned>(
   if after.now < time { agree_at(before, after, position, time - 1us) }
   prove after.active_at(time) == before.active_at(time)
 }
+
+// If a value jumps from one frame to the next, the higher of its two layers has just come or gone.
+internal proof fn jumps_have_causes(before: Control<Int, Int>, after: Control<Int, Int>) {
+  require identical(after.design, before.design), before.is_on_course(), after.is_on_course()
+  require every position, track in after.tracks {
+    before.joins(before.tracks[position], track, after.now)
+  }
+
+  spec was = before.active_at(before.now)
+  spec active = after.active_at(after.now)
+
+  claim every position, (property, _) in after.design.base {
+    after.projected(position, after.now) == before.projected(position, after.now)
+      or any i, layer in after.design.layers {
+        was[i] != active[i] and layer.snaps(property, active[i])
+      }
+  } by {
+    from = before.tracks[position].layer
+    to = after.tracks[position].layer
+    higher = max(designs.rank(from), designs.rank(to))
+    prove if after.design.is_instant(from, to) {
+      was[higher] != active[higher] and after.design.layers[higher].snaps(property, active[higher])
+    }
+  }
+}

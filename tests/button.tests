@@ -88,6 +88,15 @@ test "a higher state interrupts from the value on screen, and other properties c
   expect button.frame(300ms).number(:ring) == 6.0
 }
 
+test "an instant state leaves the properties that it doesn't set on their way" {
+  var button = new_button()
+  button.set(:focused, true, 0ms)
+  button.set(:disabled, true, 100ms)
+  frame = button.frame(100ms)
+  expect frame.values == [(:size, :number(0.0)), (:ring, :number(2.0)), (:fill, :color(gray))]
+  expect button.frame(200ms).number(:ring) == 4.0
+}
+
 test "a new winner with the same value restarts nothing, but gives the timing for leaving" {
   var button = new_button()
   button.set(:hovered, true, 0ms)

@@ -28,18 +28,21 @@ fn control_of(plans: [Plan; 3]) -> Control<State, Property> {
   Control.new(design, 0ms)
 }
 
-test "no change makes a value jump, unless a timing has no length" (
+test "no change makes a value jump, unless that state sets it by a timing of no length" (
   plans: [Plan; 3],
   changes: List<Change>,
 ) {
-  is_gradual = plans.all(plan => plan.enter.duration > 0ms and plan.leave.duration > 0ms)
   var control = control_of(plans), now = 0ms
   for change in changes {
     now += change.wait  // It may go back.
     before = control.frame(now)
     control.set(change.state, change.is_on, now)
     after = control.frame(now)
-    expect if is_gradual { after.values == before.values }
+
+    plan = plans[Int(change.state)]
+    is_instant = (if change.is_on { plan.enter } else { plan.leave }).duration == 0ms
+    expect after.number(:size) == before.number(:size) or (is_instant and plan.size is not none)
+    expect after.color(:fill) == before.color(:fill) or (is_instant and plan.fill is not none)
   }
 }
 
