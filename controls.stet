@@ -28,15 +28,9 @@ pub type Control<State: Key + Copy + Owned, Property: Key + Copy + Owned> {
 }
   claim @presences.size == @design.layers.size and @tracks.size == @design.base.size
   claim every position, track in @tracks {
-    track.transition.target.is_same_kind(@design.base[position].1)
+    track.suits(@design, position) and track.transition.started <= @now
   }
-  claim every position, track in @tracks {
-    match track.layer {
-      some(layer) => layer < @design.layers.size
-        and @design.layers[layer].gives(@design.base[position].0, track.transition.target)
-      none => track.transition.target == @design.base[position].1
-    }
-  }
+  claim every i, presence in @presences { presence.held_until <= @now + @design.layers[i].hold }
 
 // When the control next has to be drawn, if no state changes first.
 pub type NextFrame =
@@ -134,6 +128,13 @@ pub fn Control.frame(edit self, now: Duration) -> Frame<Property> {
   claim if result.next is :at(time) { @now < time and @active_at(time) != @active_at(@now) }
   claim every time: Duration {
     if @now <= time and result.next.sleeps_through(time) { @active_at(time) == @active_at(@now) }
+  }
+
+  // It has settled by the time that the holds are over, and then the longest timing.
+  claim every quiet: Duration {
+    if (old self).is_due_to_settle(quiet, @now) { result.next is :settled }
+  } by {
+    comes_to_rest(old self, quiet, @now)
   }
 
   // Once settled, each property has exactly the value that the states that are on give it.
@@ -247,16 +248,17 @@ spec fn Control.track_before(self, position: Int, time: Duration) -> Track {
   require 0 <= position < @tracks.size
   decreases time.micros() - @now.micros()
 
-  claim @suits(position, result)
+  claim result.suits(@design, position) and result.transition.started <= max(@now, time)
 
   if time <= @now { return @tracks[position] }
   @steered(position, @track_before(position, time - 1us), time - 1us)
 }
 
 spec fn Control.steered(self, position: Int, track: Track, time: Duration) -> Track {
-  require @suits(position, track)
+  require track.suits(@design, position)
 
-  claim @suits(position, result)
+  claim result.suits(@design, position)
+  claim result.transition.started <= max(track.transition.started, time)
   claim @joins(track, result, time)
 
   winner = @design.winner(position, @active_at(time))
@@ -267,13 +269,30 @@ spec fn Control.steered(self, position: Int, track: Track, time: Duration) -> Tr
   }
 }
 
-spec fn Control.suits(self, position: Int, track: Track) -> Bool {
-  0 <= position < @design.base.size
-    and track.transition.target.is_same_kind(@design.base[position].1)
-    and match track.layer {
-      some(layer) => layer < @design.layers.size
-        and @design.layers[layer].gives(@design.base[position].0, track.transition.target)
-      none => track.transition.target == @design.base[position].1
+// A track's target is the one that its layer gives, and its timing is no longer than the design's.
+spec fn Track.suits<State: Key + Copy + Owned, Property: Key + Copy + Owned>(
+  self,
+  design: Design<State, Property>,
+  position: Int,
+) -> Bool {
+  (property, base_value) = design.base.get(position) else return false
+
+  @transition.target.is_same_kind(base_value)
+    and design.has_timing_as_long_as(@transition.timing.duration)
+    and match @layer {
+      some(layer) =>
+        layer < design.layers.size and design.layers[layer].gives(property, @transition.target)
+      none => @transition.target == base_value
+    }
+}
+
+// Whether every hold has been over for at least as long as any timing takes. It counts in
+// microseconds, since a sum of Durations is clamped.
+internal spec fn Control.is_due_to_settle(self, quiet: Duration, time: Duration) -> Bool {
+  @now <= quiet <= time
+    and (every presence in @presences { presence.is_on or presence.held_until <= quiet })
+    and every layer in @design.layers {
+      quiet.micros() + layer.longer_timing().micros() <= time.micros()
     }
 }
 

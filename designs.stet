@@ -206,3 +206,9 @@ internal spec fn Design.is_instant(self, from: Size?, to: Size?) -> Bool {
 internal spec fn Layer.snaps(self, property: Property, is_on: Bool) -> Bool {
   @mentions(property) and (if is_on { @enter } else { @leave }).duration == 0ms
 }
+
+internal spec fn Layer.longer_timing(self) -> Duration { max(@enter.duration, @leave.duration) }
+
+internal spec fn Design.has_timing_as_long_as(self, duration: Duration) -> Bool {
+  duration == 0ms or any layer in @layers { duration <= layer.longer_timing() }
+}

@@ -2,6 +2,7 @@
 // its proofs, and the package's users can't import it.
 
 import ./controls { Control, Frame }
+import ./timings { Length }
 
 // A change of state leaves every value on screen where it was, unless that very state sets the
 // property, and has a timing of 0ms in that direction.
@@ -87,6 +88,28 @@ pub fn set_late(
   often.set(state, is_on, now)
   control.set(state, is_on, now)
   often
+}
+
+// Whenever it's drawn, a control that's left alone settles within its longest hold and its longest
+// timing together.
+pub fn settle(
+  edit control: Control<Int, Int>,
+  times: [Duration],
+  hold: Length,
+  timing: Length,
+  now: Duration,
+) -> Frame<Int> {
+  require every layer in control.design.layers {
+    layer.hold <= hold and layer.enter.duration <= timing and layer.leave.duration <= timing
+  }
+
+  require every time in times { time <= now }
+  require control.now.micros() + hold.micros() + timing.micros() <= now.micros()
+
+  claim result.next is :settled
+
+  prove control.is_due_to_settle(control.now + hold, now)
+  draw_late(edit control, times, now).0
 }
 
 fn draw_at(edit control: Control<Int, Int>, times: [Duration]) {

@@ -65,6 +65,23 @@ proof fn agree_at<State: Key + Copy + Owned, Property: Key + Copy + Owned>(
   prove after.active_at(time) == before.active_at(time)
 }
 
+// Once the last hold has ended, no new transition starts.
+proof fn comes_to_rest<State: Key + Copy + Owned, Property: Key + Copy + Owned>(
+  control: Control<State, Property>,
+  quiet: Duration,
+  time: Duration,
+) {
+  require control.is_due_to_settle(quiet, time)
+
+  claim every position in 0..control.tracks.size {
+    control.track_at(position, time).transition.is_over(time)
+  } by {
+    if quiet < time { stays_between_releases(control, position, quiet, time) }
+    prove control.active_at(time) == control.active_at(quiet)
+    prove identical(control.track_at(position, time), control.track_at(position, quiet))
+  }
+}
+
 // If a value jumps from one frame to the next, the higher of its two layers has just come or gone.
 internal proof fn jumps_have_causes(before: Control<Int, Int>, after: Control<Int, Int>) {
   require identical(after.design, before.design), before.is_on_course(), after.is_on_course()
