@@ -50,6 +50,7 @@ pub fn Control.new(
   claim result.design == design and result.now == now
   claim every presence in result.presences { presence.held_until <= now }
   claim every i, layer in design.layers { result.presences[i].is_on == states.has(layer.state) }
+  claim result.is_on_course() and every track in result.tracks { track.transition.is_over(now) }
 
   active = design.layers.map(layer => states.has(layer.state))
   tracks = List.filled_by(design.base.size, position => {
@@ -205,6 +206,8 @@ fn Control.next_frame(self) -> NextFrame {
 
 // Returns the value of a property that the design declares as a number.
 pub fn Frame.number(self, property: Property) -> F64 {
+  claim any (name, value) in @values { name == property and value == :number(result) }
+
   some(:number(number)) = designs.value_in(@values, property) else {
     panic("the design has no such number")
   }
@@ -214,6 +217,8 @@ pub fn Frame.number(self, property: Property) -> F64 {
 
 // Returns the value of a property that the design declares as a color.
 pub fn Frame.color(self, property: Property) -> Color {
+  claim any (name, value) in @values { name == property and value == :color(result) }
+
   some(:color(color)) = designs.value_in(@values, property) else {
     panic("the design has no such color")
   }

@@ -2,7 +2,19 @@
 // its proofs, and the package's users can't import it.
 
 import ./controls { Control, Frame }
+import ./designs { Design }
 import ./timings { Length }
+
+// A new control's first frame has the values of the states that it was given, and nothing moves.
+pub fn start(design: Design<Int, Int>, states: [Int], now: Duration) -> Frame<Int> {
+  spec given = design.layers.map(layer => states.has(layer.state))
+
+  claim result.next is :settled and result.values.size == design.base.size
+  claim every position, (_, value) in result.values { design.is_target(position, given, value) }
+
+  var control = Control.new(design, now, states)
+  control.frame(now)
+}
 
 // A change of state leaves every value on screen where it was, unless that very state sets the
 // property, and has a timing of 0ms in that direction.
