@@ -18,6 +18,7 @@
 ## Other rules
 - Turning on a state that's already on, or off one that's already off, changes nothing. So a key
   that repeats doesn't extend a hold.
-- A new press during a hold starts the hold again. The states that a control starts in aren't held.
+- A new press during a hold starts the hold again, even at the instant of the release. The states
+  that a control starts in aren't held.
 - A hold asks for a frame when it ends, even if a higher state hides it.
 - A property that's already at its new target stops there.

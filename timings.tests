@@ -17,6 +17,21 @@ test "a curve that turns vertical is followed" {
   expect steep.progress(0.5).is_near(0.5, 1e-4)
 }
 
+// De Casteljau's rule finds a point on a curve another way than `cubic` does.
+fn coordinate(first: F64, second: F64, t: F64) -> F64 {
+  var points = [0.0, first, second, 1.0]
+  for count in reverse 1..4 {
+    for i in 0..count { points[i] += (points[i + 1] - points[i]) * t }
+  }
+
+  points[0].clamp(0.0, 1.0)
+}
+
+test "any curve passes through its own points" (curve: Curve, t: Fraction) {
+  progress = Easing.bezier(curve).progress(coordinate(curve.x1, curve.x2, t))
+  expect progress.is_near(coordinate(curve.y1, curve.y2, t), 1e-4)
+}
+
 test "every easing goes from 0 to 1 without turning back" (
   easing: Easing,
   a: Fraction,

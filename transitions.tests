@@ -88,3 +88,14 @@ test "a color's reversal is shortened, whichever channel moves" {
   transition.head_for(:color(black), steady, 25ms)
   expect transition.timing.duration == 25ms
 }
+
+// The model's numbers are small, and its timings are short.
+test "a reversal is shortened at any scale" {
+  far = each(1e-300, 1.0, F64.max_value())
+  length = each(4us, 1s, 24h * 365)
+
+  var transition = Transition.at_rest(:number(-far), 0ms)
+  transition.head_for(:number(far), Timing(length, :linear), 0ms)
+  transition.head_for(:number(-far), Timing(length, :linear), length / 4)
+  expect transition.timing.duration == length / 4
+}

@@ -190,6 +190,13 @@ test "a second tap is held too, with no flicker between them" {
   expect frame.number(:size) == -100.0 and frame.next == :at(again + 100ms)
 }
 
+test "a release and a press at one instant start the hold again" {
+  var button = tapped(50ms)
+  button.set(:pressed, true, 50ms)
+  button.set(:pressed, false, 60ms)
+  expect button.frame(60ms).next == :at(150ms)
+}
+
 test "a key that repeats doesn't extend the hold" {
   var button = new_button()
   button.set(:pressed, true, 0ms)
