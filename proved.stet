@@ -128,10 +128,5 @@ fn draw_at(edit control: Control<Int, Int>, times: [Duration]) {
   claim control.has_same_future(old control)
   claim control.now == (old control).now or times.has(control.now)
 
-  for time in times {
-    invariant control.has_same_future(old control)
-    invariant control.now == (old control).now or times.has(control.now)
-
-    _ = control.frame(time)
-  }
+  for time in times { _ = control.frame(time) }
 }

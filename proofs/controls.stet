@@ -62,7 +62,6 @@ proof fn agree_at<State: Key + Copy + Owned, Property: Key + Copy + Owned>(
   }
 
   if after.now < time { agree_at(before, after, position, time - 1us) }
-  prove after.active_at(time) == before.active_at(time)
 }
 
 // Once the last hold has ended, no new transition starts.
@@ -78,7 +77,6 @@ proof fn comes_to_rest<State: Key + Copy + Owned, Property: Key + Copy + Owned>(
   } by {
     if quiet < time { stays_between_releases(control, position, quiet, time) }
     prove control.active_at(time) == control.active_at(quiet)
-    prove identical(control.track_at(position, time), control.track_at(position, quiet))
   }
 }
 
@@ -97,12 +95,5 @@ internal proof fn jumps_have_causes(before: Control<Int, Int>, after: Control<In
       or any i, layer in after.design.layers {
         was[i] != active[i] and layer.snaps(property, active[i])
       }
-  } by {
-    from = before.tracks[position].layer
-    to = after.tracks[position].layer
-    higher = max(designs.rank(from), designs.rank(to))
-    prove if after.design.is_instant(from, to) {
-      was[higher] != active[higher] and after.design.layers[higher].snaps(property, active[higher])
-    }
   }
 }
