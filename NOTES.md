@@ -9,11 +9,14 @@
 ## What must always hold
 1. Once settled, each property exactly equals the value from the highest active state that sets it,
    or its base value.
-2. An interrupted transition continues from the value on screen. Only a timing of 0ms jumps.
+2. An interrupted transition continues from the value on screen. Only a timing of 0ms jumps, and
+   only for the properties that it applies to.
 3. A property whose target didn't change is never restarted.
 4. However brief a press is, it stays active for its whole hold, and then lets go.
 5. A transition that reverses midway is shortened, and none takes longer than its timing.
 6. An app that draws only when it's asked to misses nothing, and is left alone in the end.
+7. A value stays between where its transition started and its target.
+8. The frame rate never alters an animation.
 
 ## Other rules
 - Turning on a state that's already on, or off one that's already off, changes nothing. So a key

@@ -74,23 +74,42 @@ is a Duration from any fixed start, such as `Clock.monotonic() - launched`.
 
 ## What's proved
 - Once a frame says `:settled`, each property exactly equals the value from the highest state that's
-  on and sets it, or its base value.
-- A change of state leaves every value where it is at that moment, in a design that has no `0ms`
-  timing. In any design, so does each transition whose own timing is longer than that.
+  on and sets it, or its base value. A new control is settled in the states that it's given.
+- A change of state, or the end of a hold, leaves each value where it is at that moment. The only
+  exception is a property which that very state sets, if it enters or leaves there in `0ms`.
+- Each number, and each channel of a color, stays between where its transition started and its
+  target.
 - A property's transition is left untouched for as long as its target stays the same.
 - A state counts toward the targets while it's on or its hold lasts, and no longer.
+- A transition gets its timing from the higher of the two states, and never takes longer than that.
+  It keeps the easing, and is only shortened if it turns back to its previous target, or is
+  already at the new one. (The exact length is proved for timings of up to a year.)
+- The frame rate changes nothing. Earlier frames alter neither a later frame, nor what a later
+  change of state does. (A frame between two changes at one instant does stop them counting as one.)
+- A control that's left alone settles within its design's longest hold plus its longest timing,
+  however often it's drawn.
 - Nothing changes before the time that `:at` names, or after `:settled`, until the next `set`.
-- No transition takes longer than the timing that it was started with.
+- `frame.number` and `frame.color` only return a value that the frame has for that property.
 - `Design.new` refuses just the designs that are described above.
 - `set` and `frame` never panic, and always return.
 
-The proofs are checked with Int for the states and the properties.
+The proofs are checked with Int for the states and the properties. The laws about several calls are
+in proved.stet.
 
 ## What's only tested
-The values along the way, which timing applies, how much a reversal is shortened, that the frame
-rate changes nothing, and that a control settles in the end. Generated designs and changes are
-compared with a model that moves a millisecond at a time (tests/model.tests). Colors and easing
-curves are checked against examples.
+The proofs say where a transition starts and ends, and what it stays between. They leave these to
+tests:
+- The values along the way: that they follow the easing's curve, and how colors are mixed.
+- How much of the way a reversal has to go, and so how much it's shortened.
+- The defaults of `:ease` and no hold, and which `DesignError` a bad design gets.
+- States and properties that are variants or Text.
 
+Generated designs and changes are compared with a model that moves a millisecond at a time, and
+checks every value and `next` at each one (tests/model.tests). It has numbers, opaque and
+translucent colors, every kind of easing, holds, `0ms` timings and starting states. Curves are also
+checked by themselves, with any control points.
+
+## What's checked at run time
 Numbers that aren't finite, negative timings and holds, and curves outside 0 to 1 are ruled out by
 their types. Where the compiler can't see a value, it's checked at run time, and a bad one panics.
+So does reading a property that the design doesn't have, or as the wrong kind.

@@ -259,6 +259,7 @@ spec fn Control.track_before(self, position: Int, time: Duration) -> Track {
   @steered(position, @track_before(position, time - 1us), time - 1us)
 }
 
+// What one frame does to a track.
 spec fn Control.steered(self, position: Int, track: Track, time: Duration) -> Track {
   require track.suits(@design, position)
 
@@ -301,11 +302,13 @@ internal spec fn Control.is_due_to_settle(self, quiet: Duration, time: Duration)
     }
 }
 
+// Time has moved on, but the targets for this instant are still to be picked.
 spec fn Control.has_arrived_from(self, before: Control<State, Property>) -> Bool {
   @tracks.size == before.tracks.size
     and every position, track in @tracks { identical(track, before.track_before(position, @now)) }
 }
 
+// From now on, the two would show the same if no state were set.
 internal spec fn Control.has_same_future(self, before: Control<State, Property>) -> Bool {
   identical(@design, before.design)
     and @presences == before.presences
