@@ -1,6 +1,5 @@
 // Compares controls of generated designs with a model that moves one millisecond at a time.
 
-import arrays
 import colors
 import layers { Control, Curve, Design, Easing, Frame, Layer, NextFrame, Timing, Value }
 
@@ -159,13 +158,13 @@ fn Mover.expect_shown(self, shown: Channels) {
 type Model {
   plans: [Plan; 3],
   now: Duration = 0ms,
-  is_on: [Bool; 3],
+  is_on: List<Bool>,
   hold_left: [Int; 3] = [0; 3],
   movers: List<Mover> = [],
 }
 
 fn Model.new(plans: [Plan; 3]) -> Model {
-  var model = Model { plans, is_on: arrays.map(plans, plan => plan.starts_on) }
+  var model = Model { plans, is_on: plans.map(plan => plan.starts_on) }
   for property in 0..palette.size {
     (owner, target) = model.winner(property)
     model.movers.push(Mover { owner, start: target, target, came_from: target })
