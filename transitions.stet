@@ -22,7 +22,12 @@ pub fn Transition.at_rest(value: Value, now: Duration) -> Transition {
   }
 }
 
-pub fn Transition.is_over(self, now: Duration) -> Bool { now - @started >= @timing.duration }
+pub fn Transition.is_over(self, now: Duration) -> Bool {
+  // It lasts for all of its timing. Microseconds are added, since a sum of Durations is clamped.
+  claim result == (now.micros() >= @started.micros() + @timing.duration.micros())
+
+  now - @started >= @timing.duration
+}
 
 pub fn Transition.value_at(self, now: Duration) -> Value {
   claim result.is_same_kind(@target)
