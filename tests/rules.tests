@@ -1,7 +1,7 @@
 // The rules that need no model, tried on colors, curves, and numbers and times of any size.
 
 import colors
-import layers { Control, Design, Layer, Length, Number, Timing, Value }
+import layers { Control, Design, Frame, Layer, Length, Number, Timing, Value }
 
 type State = low | middle | high
 type Property = size | fill
@@ -73,4 +73,46 @@ test "nothing changes before the frame that's asked for" (plans: [Plan; 3], chan
       :settled => expect later.frame(now + 24h) == frame
     }
   }
+}
+
+type Milliseconds = Int where 0 <= it <= 1000
+
+// How much red, green and blue a color adds to what's behind it, and then its alpha.
+fn light_of(frame: Frame<Property>) -> List<F64> {
+  fill = frame.color(:fill)
+  alpha = F64(fill.alpha())
+  [fill.red(), fill.green(), fill.blue()].map(channel => F64(channel) * alpha / 255.0) + [alpha]
+}
+
+// The model measures a reversal as the code does. This needs no measure: if both timings are linear
+// and equally long, the way back is the way out in reverse.
+test "a reversal retraces the way that it came" (
+  sizes: [Number; 2],
+  fills: [[u8; 4]; 2],
+  times: [Milliseconds; 2],
+) {
+  steady = Timing(1s, :linear)
+  layer = Layer<State, Property> {
+    state: :low,
+    sets: [(:size, :number(sizes[1])), (:fill, color(fills[1]))],
+    enter: steady,
+    leave: steady,
+  }
+
+  design = Design.new([(:size, :number(sizes[0])), (Property.fill, color(fills[0]))], [layer])
+  (passed, turned) = (min(times[0], times[1]) * 1ms, max(times[0], times[1]) * 1ms)
+
+  var control = Control.new(design, 0ms)
+  control.set(:low, true, 0ms)
+  going = control.frame(passed)
+  control.set(:low, false, turned)
+  returning = control.frame(turned + (turned - passed))
+
+  // A reversal's length is rounded to a microsecond, and the smallest floats are too coarse to mix.
+  slack = max(sizes[0].abs(), sizes[1].abs()) * 2e-6 + 1e-320
+  expect (returning.number(:size) - going.number(:size)).abs() <= slack
+
+  // Rounding to bytes moves a light by up to 1 in each of the two frames and at the turn. It also
+  // moves the turn along the way, by up to 3.5 for the four together.
+  for i, light in light_of(going) { expect light_of(returning)[i].is_near(light, 6.5) }
 }
