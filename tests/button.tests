@@ -1,7 +1,7 @@
 // One button, used as an app would use it.
 
 import colors
-import layers { Control, Design, Layer, Timing }
+import layers { Control, Curve, Design, Layer, Timing, Value }
 import sim
 import tasks
 
@@ -209,4 +209,38 @@ test "a hold doesn't keep out a higher state" {
   var button = tapped(5ms)
   button.set(:disabled, true, 50ms)
   expect button.frame(50ms).number(:size) == 0.0
+}
+
+test "a control's states and properties can be Text" {
+  hover = Layer<Text, Text> {
+    state: "hover",
+    sets: [("width", :number(100.0))],
+    enter: Timing(100ms, :linear),
+    leave: Timing(200ms, :linear),
+  }
+
+  named = Design<Text, Text>.new([("height", :number(7.0)), ("width", :number(0.0))], [hover])
+  var control = Control.new(named, 0ms, ["hover"])
+  control.set("hover", false, 0ms)
+  control.set("Hover", true, 0ms)  // This is another state, which has no layer.
+  frame = control.frame(50ms)
+  expect frame.number("width") == 75.0 and frame.number("height") == 7.0
+}
+
+fn sized(size: F64) -> Value { :number(size) }
+
+fn lasting(duration: Duration) -> Timing { Timing(duration) }
+
+fn bent(height: F64) -> Curve { Curve { x1: 0.3, y1: height, x2: 0.6, y2: 1.0 } }
+
+fn held(hold: Duration) -> Layer<State, Property> { Layer { ..design().layers[0], hold } }
+
+test "a bad number, timing, curve or hold panics before it gets into a design" {
+  sim.allow_panics(6)
+  for size in [F64.infinity(), 0.0 / 0.0] { expect tasks.isolated(() => sized(size)) fails _ }
+  for height in [-0.01, 1.01] { expect tasks.isolated(() => bent(height)) fails _ }
+  for duration in [-1us] {
+    expect tasks.isolated(() => lasting(duration)) fails _
+    expect tasks.isolated(() => held(duration)) fails _
+  }
 }
