@@ -1,10 +1,26 @@
 # Notes
 
 ## Open questions
-- **Is "the value on screen" the last frame's, or the one for the moment of the change?** We take
-  the moment of the change, as CSS does, so that the frame rate never alters an animation.
+Each has an example in tests/questions.tests.
+- **Should a press be held without being asked?** The spec's designer declares no hold, but the
+  package can't tell which state is the press, so `hold` defaults to none. A design that leaves it
+  out never shows a tap that falls between two frames. We could make every layer give a `hold`, or
+  hold every state by default, which would stop a brief hover from reversing midway.
 - **Should a hold wait for a frame to be drawn?** We count it from the press. So an app that stalls
-  for longer than the hold and the leaving together never shows that press.
+  for longer than the hold and the leaving together never shows that press. Waiting would show it
+  late, and let the frame rate alter an animation.
+- **Is "the value on screen" the last frame's, or the one for the moment of the change?** We take
+  the moment of the change, as CSS does, so that the frame rate doesn't alter an animation.
+- **Should a frame between two changes at one instant keep them apart?** It does, since that frame
+  may be on screen. So if one state is swapped for another with the same value, such a frame
+  restarts the property. Joining them would instead undo a `0ms` jump that had been shown.
+- **Is a reversal any return to the previous target?** We say so, whichever way the value is moving.
+  So a state with a distant value that comes and goes early in a slow transition rushes the rest of
+  it, where CSS would take the full time. And a value that turns round toward an older target takes
+  the full time, as in CSS. We could go by the direction instead.
+- **Should a time that's far in the past be refused?** It counts as the latest time so far, which
+  suits late events. But after one time from the wrong clock, far ahead, a control stands still and
+  asks for every frame until the right clock catches up. Refusing would need a limit.
 
 ## What must always hold
 1. Once settled, each property exactly equals the value from the highest active state that sets it,
@@ -16,7 +32,8 @@
 5. A transition that reverses midway is shortened, and none takes longer than its timing.
 6. An app that draws only when it's asked to misses nothing, and is left alone in the end.
 7. A value stays between where its transition started and its target.
-8. The frame rate never alters an animation.
+8. The frame rate never alters an animation, if each change is passed in before any frame for its
+   time or later.
 
 ## Other rules
 - Turning on a state that's already on, or off one that's already off, changes nothing. So a key
