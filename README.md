@@ -53,19 +53,22 @@ demo/main.stet has a whole frame loop, which prints what it draws.
 | `Design.new(base, layers)` | Checks a design, which any number of controls can share. It fails with a `DesignError` if something is declared twice, or a layer sets a property that has no base value of the same kind. |
 | `Timing(duration, easing)` | The easing is CSS's `:ease` (the default), `:linear`, `:ease_in`, `:ease_out` or `:ease_in_out`, or `:bezier(Curve { x1, y1, x2, y2 })` with each from 0 to 1, so nothing overshoots. A duration of `0ms` jumps. |
 | `Control.new(design, now, states)` | Makes a control that has already settled in these states, or by default in none. |
-| `control.set(state, is_on, now)` | Turns a state on or off. **Draw a frame after it.** A state with no layer changes nothing. |
+| `control.set(state, is_on, now)` | Turns a state on or off. **Pass in all the changes that you have, and then draw a frame.** A state with no layer changes nothing. |
 | `control.frame(now)` | Returns the `values`, and `next`, which is `:soon` (at the next refresh), `:at(time)` (when a hold ends) or `:settled` (not until a state changes). |
 | `frame.number(property)`, `frame.color(property)` | Reads one value. It panics if the design has no such property of that kind. |
 
 States and properties are your own variants, or Text. A value is a finite number or a color. A time
 is a Duration from any fixed start, such as `Clock.monotonic() - launched`.
 
+A frame's work grows with the square of the number of properties. That suits a control's few dozen,
+so give each item of a long list a control of its own.
+
 ## How it decides
 - **Target.** Each property takes its value from the highest active state that sets it.
 - **Timing.** When a property passes from one state to another, the higher of the two gives the
   timing: its `enter` if it's taking over, and its `leave` if it's letting go.
-- **Reversal.** A property that turns back to its previous target takes the same share of the timing
-  as it has of the way to go. A quarter of the way back takes a quarter of the time.
+- **Reversal.** A property that returns to its previous target takes the same share of the timing as
+  it has left of the way between its two targets. A quarter of the way takes a quarter of the time.
 - **Hold.** A state stays active for at least its layer's `hold` after it's turned on. The default
   is no hold, so give your pressed state one, at least as long as its `enter`.
 - **Time.** Changes at one instant, with no frame between them, count as one. A time that's earlier
@@ -82,10 +85,12 @@ is a Duration from any fixed start, such as `Clock.monotonic() - launched`.
 - A property's transition is left untouched for as long as its target stays the same.
 - A state counts toward the targets while it's on or its hold lasts, and no longer.
 - A transition gets its timing from the higher of the two states, and never takes longer than that.
-  It keeps the easing, and is only shortened if it turns back to its previous target, or is
-  already at the new one. (The exact length is proved for timings of up to a year.)
+  It keeps the easing, and is only shortened if it returns to its previous target, or is already at
+  the new one. (That the others last their full time is proved for timings of up to a year.)
 - The frame rate changes nothing. Earlier frames alter neither a later frame, nor what a later
-  change of state does. (A frame between two changes at one instant does stop them counting as one.)
+  change of state does. That leaves out a frame at the time of a change or later, if it's drawn
+  before the change is passed in. It may delay the change, or keep it apart from another one at that
+  instant, such as the end of a hold.
 - A control that's left alone settles within its design's longest hold plus its longest timing,
   however often it's drawn.
 - Nothing changes before the time that `:at` names, or after `:settled`, until the next `set`.
@@ -100,14 +105,14 @@ in proved.stet.
 The proofs say where a transition starts and ends, and what it stays between. They leave these to
 tests:
 - The values along the way: that they follow the easing's curve, and how colors are mixed.
-- How much of the way a reversal has to go, and so how much it's shortened.
+- That a reversal is shortened at all, and by how much.
 - The defaults of `:ease` and no hold, and which `DesignError` a bad design gets.
 - States and properties that are variants or Text.
 
 Generated designs and changes are compared with a model that moves a millisecond at a time, and
 checks every value and `next` at each one (tests/model.tests). It has numbers, opaque and
 translucent colors, every kind of easing, holds, `0ms` timings and starting states. Curves are also
-checked by themselves, with any control points.
+checked by themselves, with any control points, and reversals with any numbers and colors.
 
 ## What's checked at run time
 Numbers that aren't finite, negative timings and holds, and curves outside 0 to 1 are ruled out by
