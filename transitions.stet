@@ -53,6 +53,11 @@ pub fn Transition.head_for(edit self, target: Value, timing: Timing, now: Durati
   claim if target != old @target { @started == now and @timing.duration <= timing.duration }
   claim identical(self, (old self).turned_toward(target, timing, now))
 
+  // A value that keeps going the same way is never hurried.
+  claim if target != old @target and @from.heads_the_same_way(old @target, target) {
+    @timing == timing
+  }
+
   if target == @target { return }
 
   from = @value_at(now)

@@ -134,3 +134,17 @@ internal spec fn Value.is_between(self, from: Value, to: Value) -> Bool {
 }
 
 spec fn lies_between(x: Int, a: Int, b: Int) -> Bool { a <= x <= b or b <= x <= a }
+
+// Whether a number, or some channel of a color, has to rise to reach either target, or has to fall.
+internal spec fn Value.heads_the_same_way(self, first: Value, second: Value) -> Bool {
+  match (self, first, second) {
+    (:number(x), :number(a), :number(b)) => (x < a and x < b) or (x > a and x > b)
+    (:color(x), :color(a), :color(b)) => is_same_way(a.red() - x.red(), b.red() - x.red())
+      or is_same_way(a.green() - x.green(), b.green() - x.green())
+      or is_same_way(a.blue() - x.blue(), b.blue() - x.blue())
+      or is_same_way(a.alpha() - x.alpha(), b.alpha() - x.alpha())
+    else => false
+  }
+}
+
+spec fn is_same_way(a: Int, b: Int) -> Bool { (a > 0 and b > 0) or (a < 0 and b < 0) }

@@ -120,6 +120,15 @@ fn distance(from: Channels, to: Channels) -> F64 {
   total
 }
 
+// A value turns round unless some channel is short of both targets, or past both.
+fn turns_round(shown: Channels, given_up: Channels, target: Channels) -> Bool {
+  for i, channel in shown {
+    if (given_up[i] - channel) * (target[i] - channel) > 0.0 { return false }
+  }
+
+  true
+}
+
 // An owner of -1 is the base. Times are in microseconds, which is what a reversal is rounded to.
 type Mover {
   owner: Int,
@@ -202,7 +211,8 @@ fn Model.aim(edit self, property: Int, shown: Channels) {
     // Turning back takes the share of the time that it has of the way, and is never a jump.
     var length = F64(pace.length * 10_000)
     (way, whole_way) = (distance(shown, target), distance(mover.target, target))
-    if length > 0.0 and target == mover.came_from and way < whole_way {
+    turns_back = target == mover.came_from and turns_round(shown, mover.target, target)
+    if length > 0.0 and turns_back and way < whole_way {
       length = max((length * (way / whole_way)).round(), 1.0)
     }
 

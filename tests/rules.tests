@@ -116,3 +116,47 @@ test "a reversal retraces the way that it came" (
   // moves the turn along the way, by up to 3.5 for the four together.
   for i, light in light_of(going) { expect light_of(returning)[i].is_near(light, 6.5) }
 }
+
+type Shade = Int where 0 <= it <= 255
+type Midway = Int where 1 <= it <= 999
+
+// A size and a gray set out for the low state, and then the high one comes and goes. Which way
+// they move is read from the frames, and not worked out from their targets.
+test "only a value that's seen to turn round is hurried, and it always is" (
+  shades: [Shade; 3],
+  waits: [Midway; 2],
+) {
+  settings = shades.map(shade => {
+    gray = color([u8(shade), u8(shade), u8(shade), 255])
+    sets: List<(Property, Value)> = [(:size, :number(F64(shade))), (:fill, gray)]
+    sets
+  })
+
+  // They're tried one at a time, since a frame's `next` speaks for all of its properties.
+  position = each(0, 1)
+  steady = Timing(1s, :linear)
+  declared = [(State.low, 1), (:high, 2)].map(((state, index)) => {
+    Layer { state, sets: [settings[index][position]], enter: steady, leave: steady, hold: 0ms }
+  })
+
+  var control = Control.new(Design.new(settings[0], declared), 0ms)
+  control.set(:low, true, 0ms)
+  control.set(:high, true, waits[0] * 1ms)
+  turned = (waits[0] + waits[1]) * 1ms
+  var undisturbed = copy control
+  control.set(:high, false, turned)
+
+  shade_in = [control.frame(turned), undisturbed.frame(1h)].map(frame => shade_of(frame, position))
+  is_hurried = control.frame(turned + 1s - 1us).next == :settled
+  was_going = shade_in[1] - shade_in[0]
+  goes = shade_of(control.frame(1h), position) - shade_in[0]
+
+  if was_going * goes > 0.0 and shades[1] != shades[2] { expect not is_hurried }
+
+  // If it has all but arrived, the time that it saves rounds to less than a microsecond.
+  if was_going * goes < 0.0 and was_going.abs() >= 0.001 { expect is_hurried }
+}
+
+fn shade_of(frame: Frame<Property>, position: Int) -> F64 {
+  if position == 0 { frame.number(:size) } else { F64(frame.color(:fill).red()) }
+}
