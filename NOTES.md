@@ -14,10 +14,6 @@ Each has an example in tests/questions.tests.
 - **Should a frame between two changes at one instant keep them apart?** It does, since that frame
   may be on screen. So if one state is swapped for another with the same value, such a frame
   restarts the property. Joining them would instead undo a `0ms` jump that had been shown.
-- **Is a reversal any return to the previous target?** We say so, whichever way the value is moving.
-  So a state with a distant value that comes and goes early in a slow transition rushes the rest of
-  it, where CSS would take the full time. And a value that turns round toward an older target takes
-  the full time, as in CSS. We could go by the direction instead.
 - **Should a time that's far in the past be refused?** It counts as the latest time so far, which
   suits late events. But after one time from the wrong clock, far ahead, a control stands still and
   asks for every frame until the right clock catches up. Refusing would need a limit.
@@ -29,7 +25,8 @@ Each has an example in tests/questions.tests.
    only for the properties that it applies to.
 3. A property whose target didn't change is never restarted.
 4. However brief a press is, it stays active for its whole hold, and then lets go.
-5. A transition that reverses midway is shortened, and none takes longer than its timing.
+5. A value that keeps going the same way is never hurried, and one that turns back midway to its
+   previous target always is. No transition takes longer than its timing.
 6. An app that draws only when it's asked to misses nothing, and is left alone in the end.
 7. A value stays between where its transition started and its target.
 8. The frame rate never alters an animation, if each change is passed in before any frame for its
@@ -42,3 +39,5 @@ Each has an example in tests/questions.tests.
   that a control starts in aren't held.
 - A hold asks for a frame when it ends, even if a higher state hides it.
 - A property that's already at its new target stops there.
+- Turning round is judged by where a value lies, and not by how it last moved. So if a frame keeps
+  apart a state's coming and going at one instant, a value between the two targets has turned round.

@@ -67,8 +67,13 @@ so give each item of a long list a control of its own.
 - **Target.** Each property takes its value from the highest active state that sets it.
 - **Timing.** When a property passes from one state to another, the higher of the two gives the
   timing: its `enter` if it's taking over, and its `leave` if it's letting go.
-- **Reversal.** A property that returns to its previous target takes the same share of the timing as
-  it has left of the way between its two targets. A quarter of the way takes a quarter of the time.
+- **Reversal.** A property that turns round to return to its previous target takes the same share of
+  the timing as it has left of the way between its two targets. A quarter of the way takes a quarter
+  of the time. One that keeps going the same way, or returns to an older target, takes all of it.
+- **Turning round.** Each property is judged by itself. A number turns round if it lies between the
+  target that it gives up and the one that it returns to, or is at either. A color turns round if
+  its red, green, blue and alpha all do, so one that leaves a target and comes straight back always
+  does.
 - **Hold.** A state stays active for at least its layer's `hold` after it's turned on. The default
   is no hold, so give your pressed state one, at least as long as its `enter`.
 - **Time.** Changes at one instant, with no frame between them, count as one. A time that's earlier
@@ -85,8 +90,10 @@ so give each item of a long list a control of its own.
 - A property's transition is left untouched for as long as its target stays the same.
 - A state counts toward the targets while it's on or its hold lasts, and no longer.
 - A transition gets its timing from the higher of the two states, and never takes longer than that.
-  It keeps the easing, and is only shortened if it returns to its previous target, or is already at
-  the new one. (That the others last their full time is proved for timings of up to a year.)
+  It keeps the easing, and is only shortened if it turns round to return to its previous target, or
+  is already at the new one.
+- A value that keeps going the same way is never hurried. If a number, or any channel of a color, is
+  below both its old target and its new one, or above both, it takes the whole timing.
 - The frame rate changes nothing. Earlier frames alter neither a later frame, nor what a later
   change of state does. That leaves out a frame at the time of a change or later, if it's drawn
   before the change is passed in. It may delay the change, or keep it apart from another one at that

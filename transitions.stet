@@ -68,20 +68,25 @@ pub fn Transition.head_for(edit self, target: Value, timing: Timing, now: Durati
 
   // Turning back takes as much of the time as there is of the way. A transition that had arrived
   // has all of the way to go.
-  share = if target == @previous_target { values.share_left(@target, target, from) } else { 1.0 }
+  turns_back = target == @previous_target and values.turns_round(@target, target, from)
 
   self = Transition {
     from,
     target,
     previous_target: @target,
     started: now,
-    timing: timing.shortened(share),
+    timing: if turns_back {
+      timing.shortened(values.share_left(@target, target, from))
+    } else {
+      timing
+    },
   }
 }
 
 // The claims above are written in terms of this definition, which is never compiled.
 
-// A new target gets the timing as it's given, and only a return to the previous one is shortened.
+// A new target gets the timing as it's given. Only a return to the previous one is shortened, and
+// only from between the two.
 internal spec fn Transition.turned_toward(
   self,
   target: Value,
@@ -93,12 +98,16 @@ internal spec fn Transition.turned_toward(
   shown = @value_at(now)
   if shown == target { return Transition.at_rest(target, now) }
 
-  share = if target == @previous_target { values.share_left(@target, target, shown) } else { 1.0 }
+  is_reversal = target == @previous_target and shown.is_between(@target, target)
   Transition {
     from: shown,
     target,
     previous_target: @target,
     started: now,
-    timing: timing.shortened(share),
+    timing: if is_reversal {
+      timing.shortened(values.share_left(@target, target, shown))
+    } else {
+      timing
+    },
   }
 }

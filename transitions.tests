@@ -1,4 +1,5 @@
 import colors
+import ./values { Fraction }
 
 const steady = Timing(100ms, :linear)
 
@@ -57,7 +58,15 @@ test "a reversal can be reversed" { expect duration_after([(0.0, 50ms), (100.0, 
 test "a third target takes its full time" { expect duration_after([(10.0, 25ms)]) == 100ms }
 
 test "going back to a target that was never reached isn't rushed" {
-  expect duration_after([(200.0, 10ms), (100.0, 10ms)]) == 90ms
+  expect duration_after([(200.0, 10ms), (100.0, 10ms)]) == 100ms
+}
+
+test "a value that's past both targets takes its full time" {
+  expect duration_after([(40.0, 50ms), (0.0, 50ms), (40.0, 50ms)]) == 100ms
+}
+
+test "a value that's short of its previous target turns round if it was being taken away" {
+  expect duration_after([(0.0, 50ms), (100.0, 50ms)]) == 50ms
 }
 
 fn Transition.is_near(self, now: Duration, expected: F64) -> Bool {
@@ -87,6 +96,16 @@ test "a color's reversal is shortened, whichever channel moves" {
   transition.head_for(:color(other), steady, 0ms)
   transition.head_for(:color(black), steady, 25ms)
   expect transition.timing.duration == 25ms
+}
+
+test "a color that comes straight back always turns round" (
+  a: [u8; 4],
+  b: [u8; 4],
+  progress: Fraction,
+) {
+  from = Value.color(colors.rgb(a[0], a[1], a[2]).with_alpha(a[3]))
+  to = Value.color(colors.rgb(b[0], b[1], b[2]).with_alpha(b[3]))
+  expect values.turns_round(to, from, values.mix(from, to, progress))
 }
 
 // The model's numbers are small, and its timings are short.

@@ -78,6 +78,27 @@ fn mix_channels(from: u8, to: u8, progress: F64) -> u8 {
   u8(rounded)
 }
 
+// Whether a value that was heading for `given_up` has to turn round to reach `to`. A color does if
+// none of its channels would carry on the same way.
+pub fn turns_round(given_up: Value, to: Value, current: Value) -> Bool {
+  require given_up.is_same_kind(to), current.is_same_kind(to)
+
+  claim result == current.is_between(given_up, to)
+
+  match (current, given_up, to) {
+    (:number(x), :number(a), :number(b)) => min(a, b) <= x <= max(a, b)
+    (:color(x), :color(a), :color(b)) => channel_turns_round(a.red(), b.red(), x.red())
+      and channel_turns_round(a.green(), b.green(), x.green())
+      and channel_turns_round(a.blue(), b.blue(), x.blue())
+      and channel_turns_round(a.alpha(), b.alpha(), x.alpha())
+    else => panic("a number has no way to a color")
+  }
+}
+
+fn channel_turns_round(given_up: u8, to: u8, current: u8) -> Bool {
+  min(given_up, to) <= current <= max(given_up, to)
+}
+
 // Returns how much of the way from `from` to `to` is left for a value that's now `current`. If it's
 // at least as far off as `from` is, that's all of it.
 pub fn share_left(from: Value, to: Value, current: Value) -> Fraction {

@@ -114,3 +114,9 @@ test "a gray that goes on lightening takes the whole timing" {
   expect "{card.frame(157ms).color(:fill)}" == "#0f0f0f"
   expect "{settled_at(edit card, 262ms).color(:fill)}" == "#141414"
 }
+
+test "a color takes the whole timing if any channel goes on the same way" {
+  // The red turns round, but the blue is still on its way to the hover's.
+  var card = filled("#000014", "#ff0014")
+  _ = settled_at(edit card, 262ms)
+}

@@ -55,13 +55,14 @@ test "a frame between two changes at one instant makes them count as two" {
   expect button.frame(1100ms).number(:size) == if draws_between { 25.0 } else { 100.0 }
 }
 
-test "a return to the previous target is shortened, even if the value never turns round" {
+test "a return to the previous target takes its full time if the value never turns round" {
   var button = control_of([layer(:hovered, 100.0, 1s, 1s), layer(:pressed, 1000.0, 1s, 100ms)])
   button.set(:hovered, true, 0ms)
   button.set(:pressed, true, 10ms)
   button.set(:pressed, false, 11ms)
   expect button.frame(11ms).number(:size).is_near(2.0, 0.01)
-  expect button.frame(22ms).number(:size) == 100.0
+  expect button.frame(61ms).number(:size).is_near(51.0, 0.01)
+  expect button.frame(110ms).next == :soon and button.frame(111ms).next == :settled
 }
 
 test "a return to an older target takes its full time, even if the value turns round" {
