@@ -94,6 +94,9 @@ so give each item of a long list a control of its own.
   is already at the new one.
 - A value that keeps going the same way is never hurried. If a number, or any channel of a color, is
   below both its old target and its new one, or above both, it takes the whole timing.
+- A number that turns back to its previous target, from at most 98% of the way to the other, takes
+  less than the whole timing. That's for targets within a billion of zero and at least 0.001 apart,
+  and timings from 1ms to a year.
 - The frame rate changes nothing. Earlier frames alter neither a later frame, nor what a later
   change of state does. That leaves out a frame at the time of a change or later, if it's drawn
   before the change is passed in. It may delay the change, or keep it apart from another one at that
@@ -112,7 +115,8 @@ in proved.stet.
 The proofs say where a transition starts and ends, and what it stays between. They leave these to
 tests:
 - The values along the way: that they follow the easing's curve, and how colors are mixed.
-- That a reversal is shortened at all, and by how much.
+- How much a reversal is shortened by. For a color, or outside the limits above, that it's shortened
+  at all.
 - The defaults of `:ease` and no hold, and which `DesignError` a bad design gets.
 - States and properties that are variants or Text.
 

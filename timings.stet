@@ -26,6 +26,9 @@ internal fn Timing.shortened(self, share: Fraction) -> Timing {
     (F64(result.duration.micros()) - max(F64(@duration.micros()) * share, 1.0)).abs() <= 0.6
   }
 
+  // Rounding doesn't give back all of the time that was saved.
+  claim if 1ms <= @duration <= 24h * 365 and share <= 0.99 { result.duration < @duration }
+
   if @duration == 0ms { return self }
 
   full = @duration.micros()

@@ -58,6 +58,13 @@ pub fn Transition.head_for(edit self, target: Value, timing: Timing, now: Durati
     @timing == timing
   }
 
+  // A number that turns back midway to its previous target is hurried.
+  claim if target == old @previous_target
+      and @from.is_midway(target, old @target)
+      and 1ms <= timing.duration <= 24h * 365 {
+    @timing.duration < timing.duration
+  }
+
   if target == @target { return }
 
   from = @value_at(now)

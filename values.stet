@@ -104,8 +104,15 @@ fn channel_turns_round(given_up: u8, to: u8, current: u8) -> Bool {
 pub fn share_left(from: Value, to: Value, current: Value) -> Fraction {
   require from.is_same_kind(to), current.is_same_kind(to)
 
+  claim if current.is_midway(to, from) { result <= 0.99 }
+
   left = distance(current, to)
   whole = distance(from, to)
+  prove if current.is_midway(to, from) { 1e-10 <= whole <= 1e10 and left <= 0.985 * whole }
+  prove if 1e-10 <= whole <= 1e10 and 0.0 <= left <= 0.985 * whole {
+    left < whole and left / whole <= 0.99
+  }
+
   if left < whole { left / whole } else { 1.0 }
 }
 
@@ -169,3 +176,15 @@ internal spec fn Value.heads_the_same_way(self, first: Value, second: Value) -> 
 }
 
 spec fn is_same_way(a: Int, b: Int) -> Bool { (a > 0 and b > 0) or (a < 0 and b < 0) }
+
+// Whether a number has come at most 98% of the way from one to another. The limits on their sizes
+// let the prover follow the rounding.
+internal spec fn Value.is_midway(self, from: Value, to: Value) -> Bool {
+  (:number(x), :number(a), :number(b)) = (self, from, to) else return false
+
+  @is_between(from, to)
+    and (x - a).abs() <= 0.98 * (b - a).abs()
+    and a.abs() <= 1e9
+    and b.abs() <= 1e9
+    and (b - a).abs() >= 0.001
+}
