@@ -2,10 +2,6 @@
 
 ## Open questions
 Each has an example in tests/questions.tests.
-- **Should a press be held without being asked?** The spec's designer declares no hold, but the
-  package can't tell which state is the press, so `hold` defaults to none. A design that leaves it
-  out never shows a tap that falls between two frames. We could make every layer give a `hold`, or
-  hold every state by default, which would stop a brief hover from reversing midway.
 - **Should a hold wait for a frame to be drawn?** We count it from the press. So an app that stalls
   for longer than the hold and the leaving together never shows that press. Waiting would show it
   late, and let the frame rate alter an animation.
@@ -24,7 +20,8 @@ Each has an example in tests/questions.tests.
 2. An interrupted transition continues from the value on screen. Only a timing of 0ms jumps, and
    only for the properties that it applies to.
 3. A property whose target didn't change is never restarted.
-4. However brief a press is, it stays active for its whole hold, and then lets go.
+4. However brief a press is, it stays active for its whole hold, and then lets go. A press can
+   only go unheld if the designer wrote that it should, since every layer has to give its hold.
 5. A value that keeps going the same way is never hurried, and one that turns back midway to its
    previous target always is. No transition takes longer than its timing.
 6. An app that draws only when it's asked to misses nothing, and is left alone in the end.

@@ -23,6 +23,7 @@ fn main() {
         sets: [(:scale, :number(1.1)), (:fill, :color(colors.rgb(80, 140, 255)))],
         enter: Timing(120ms),
         leave: Timing(200ms),
+        hold: 0ms,
       },
       Layer {
         state: :pressed,
@@ -74,8 +75,11 @@ so give each item of a long list a control of its own.
   target that it gives up and the one that it returns to, or is at either. A color turns round if
   its red, green, blue and alpha all do, so one that leaves a target and comes straight back always
   does.
-- **Hold.** A state stays active for at least its layer's `hold` after it's turned on. The default
-  is no hold, so give your pressed state one, at least as long as its `enter`.
+- **Hold.** A state stays active for at least its layer's `hold` after it's turned on. Every layer
+  has to give one, or it doesn't compile. A state that has to be seen however brief it is, such as
+  pressed, wants a hold at least as long as its `enter`. One that should only show while it's true,
+  such as hovered, focused, dragged or disabled, wants `0ms`. With `0ms`, a state that comes and goes
+  between two frames may never be drawn.
 - **Time.** Changes at one instant, with no frame between them, count as one. A time that's earlier
   than one that the control has already been given counts as that later one.
 - **Colors** are mixed in sRGB and weighted by opacity, so a fade from transparent keeps its hue.
@@ -117,7 +121,8 @@ tests:
 - The values along the way: that they follow the easing's curve, and how colors are mixed.
 - How much a reversal is shortened by. For a color, or outside the limits above, that it's shortened
   at all.
-- The defaults of `:ease` and no hold, and which `DesignError` a bad design gets.
+- The default of `:ease`, and which `DesignError` a bad design gets.
+- That a layer with no `hold` doesn't compile (test/forgotten_hold.sh).
 - States and properties that are variants or Text.
 
 Generated designs and changes are compared with a model that moves a millisecond at a time, and

@@ -5,13 +5,14 @@ import ./timings { Length, Timing }
 import ./values { Value }
 
 // What one state does to a control. Once the state is turned on, it stays active for at least
-// `hold`, even if it's turned off sooner.
+// `hold`, even if it's turned off sooner. That has no default, since a press whose hold was
+// forgotten would lose its brief taps. Give `0ms` to a state that should let go at once.
 pub data Layer<State: Key + Copy + Owned, Property: Key + Copy + Owned> {
   state: State,
   sets: List<(Property, Value)>,
   enter: Timing,
   leave: Timing,
-  hold: Length = 0ms,
+  hold: Length,
 }
 
 // The lists are frozen, so that any number of controls can share them.

@@ -10,6 +10,7 @@ fn layer(state: State, sets: Settings) -> Layer<State, Property> {
     sets,
     enter: Timing(10ms * (Int(state) + 1)),
     leave: Timing(1s * (Int(state) + 1)),
+    hold: 0ms,
   }
 }
 
@@ -56,6 +57,7 @@ test "states and properties can be named by text" {
     sets: [("width", :number(2.0))],
     enter: Timing(1s),
     leave: Timing(1s),
+    hold: 0ms,
   }
 
   named = Design<Text, Text>.new([("width", :number(1.0))], [hover])

@@ -31,6 +31,7 @@ fn button_design() -> Design<State, Property> {
     sets: [(:width, :number(30.0)), (:fill, :color(colors.rgb(80, 140, 255)))],
     enter: Timing(120ms, :ease_in_out),
     leave: Timing(200ms),
+    hold: 0ms,
   }
 
   pressed = Layer<State, Property> {
@@ -46,6 +47,7 @@ fn button_design() -> Design<State, Property> {
     sets: [(:fill, :color(colors.rgb(150, 150, 150)))],
     enter: Timing(80ms),
     leave: Timing(80ms),
+    hold: 0ms,
   }
 
   Design.new(

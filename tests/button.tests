@@ -20,12 +20,14 @@ fn design() -> Design<State, Property> {
         sets: [(:size, :number(100.0))],
         enter: Timing(100ms, :linear),
         leave: Timing(200ms, :linear),
+        hold: 0ms,
       },
       Layer {
         state: :focused,
         sets: [(:size, :number(100.0)), (:ring, :number(8.0))],
         enter: Timing(400ms, :linear),
         leave: Timing(800ms, :linear),
+        hold: 0ms,
       },
       Layer {
         state: :pressed,
@@ -39,6 +41,7 @@ fn design() -> Design<State, Property> {
         sets: [(:size, :number(0.0)), (:fill, :color(gray))],
         enter: Timing(0ms),
         leave: Timing(100ms, :linear),
+        hold: 0ms,
       },
     ],
   )
@@ -148,7 +151,7 @@ test "a pointer that only brushes past leaves as briefly as it came" {
   expect button.frame(75ms).next == :settled
 }
 
-test "a state has no hold unless it's given one" {
+test "a state with a hold of 0ms lets go at once" {
   var button = new_button()
   button.set(:hovered, true, 0ms)
   button.set(:hovered, false, 0ms)
@@ -217,6 +220,7 @@ test "a control's states and properties can be Text" {
     sets: [("width", :number(100.0))],
     enter: Timing(100ms, :linear),
     leave: Timing(200ms, :linear),
+    hold: 0ms,
   }
 
   named = Design<Text, Text>.new([("height", :number(7.0)), ("width", :number(0.0))], [hover])

@@ -11,6 +11,7 @@ fn layer(state: State, size: F64, enter: Length, leave: Length) -> Layer<State, 
     sets: [(:size, :number(size))],
     enter: Timing(enter, :linear),
     leave: Timing(leave, :linear),
+    hold: 0ms,
   }
 }
 
@@ -25,7 +26,20 @@ fn tapped(pressed: Layer<State, Property>) -> Control<State, Property> {
   button
 }
 
-test "a tap between two frames is never seen if its layer has no hold" {
+test "a tap between two frames is seen if its layer has a hold" {
+  var button = tapped(Layer { ..layer(:pressed, 100.0, 50ms, 150ms), hold: 100ms })
+  expect button.frame(16ms).number(:size) == 30.0
+
+  held = button.frame(51ms)
+  expect held.number(:size) == 100.0 and held.next == :at(101ms)
+  expect button.frame(176ms).number(:size) == 50.0
+  expect button.frame(250ms).next == :soon
+
+  frame = button.frame(251ms)
+  expect frame.number(:size) == 0.0 and frame.next == :settled
+}
+
+test "a tap between two frames is never seen if its layer's hold is 0ms" {
   var button = tapped(layer(:pressed, 100.0, 50ms, 150ms))
   frame = button.frame(16ms)
   expect frame.number(:size) == 0.0 and frame.next == :settled

@@ -97,6 +97,7 @@ test "a reversal retraces the way that it came" (
     sets: [(:size, :number(sizes[1])), (:fill, color(fills[1]))],
     enter: steady,
     leave: steady,
+    hold: 0ms,
   }
 
   design = Design.new([(:size, :number(sizes[0])), (Property.fill, color(fills[0]))], [layer])
