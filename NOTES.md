@@ -1,19 +1,5 @@
 # Notes
 
-## Open questions
-Each has an example in tests/questions.tests.
-- **Should a hold wait for a frame to be drawn?** We count it from the press. So an app that stalls
-  for longer than the hold and the leaving together never shows that press. Waiting would show it
-  late, and let the frame rate alter an animation.
-- **Is "the value on screen" the last frame's, or the one for the moment of the change?** We take
-  the moment of the change, as CSS does, so that the frame rate doesn't alter an animation.
-- **Should a frame between two changes at one instant keep them apart?** It does, since that frame
-  may be on screen. So if one state is swapped for another with the same value, such a frame
-  restarts the property. Joining them would instead undo a `0ms` jump that had been shown.
-- **Should a time that's far in the past be refused?** It counts as the latest time so far, which
-  suits late events. But after one time from the wrong clock, far ahead, a control stands still and
-  asks for every frame until the right clock catches up. Refusing would need a limit.
-
 ## What must always hold
 1. Once settled, each property exactly equals the value from the highest active state that sets it,
    or its base value.

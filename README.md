@@ -78,10 +78,19 @@ so give each item of a long list a control of its own.
 - **Hold.** A state stays active for at least its layer's `hold` after it's turned on. Every layer
   has to give one, or it doesn't compile. A state that has to be seen however brief it is, such as
   pressed, wants a hold at least as long as its `enter`. One that should only show while it's true,
-  such as hovered, focused, dragged or disabled, wants `0ms`. With `0ms`, a state that comes and goes
-  between two frames may never be drawn.
-- **Time.** Changes at one instant, with no frame between them, count as one. A time that's earlier
-  than one that the control has already been given counts as that later one.
+  such as hovered, focused, dragged or disabled, wants `0ms`. With `0ms`, a state that comes and
+  goes between two frames may never be drawn.
+- **Stalls.** A hold counts from the press, and doesn't wait for a frame. So an app that stalls for
+  the hold and the leaving together never shows that press.
+- **Interruption.** A new transition starts from the value for the moment of the change, and not
+  from the last frame's.
+- **One instant.** Changes at one instant count as one, unless a frame between them keeps them
+  apart.
+- **Time.** A time that's earlier than one that the control has already been given counts as that
+  later one, however much earlier it is. So **all of a control's times have to come from one
+  clock.** If one is far ahead, whatever was moving finishes at once, and the control's time then
+  stands still until the clock catches up. Meanwhile no hold ends, and a new transition stays at its
+  start and asks for every frame. To recover sooner, make a new control.
 - **Colors** are mixed in sRGB and weighted by opacity, so a fade from transparent keeps its hue.
 
 ## What's proved

@@ -1,4 +1,4 @@
-// What happens today in each case that NOTES.md puts to the owner. An answer may change its test.
+// The edges of the rules: brief taps, stalls, changes at one instant, and wrong clocks.
 
 import layers { Control, Design, Layer, Length, Timing }
 
@@ -94,4 +94,17 @@ test "one time that's far ahead stops a control until the clock catches up" {
   frame = button.frame(30m)
   expect frame.number(:size) == 0.0 and frame.next == :soon
   expect button.frame(1h + 50ms).number(:size) == 50.0
+}
+
+test "one time that's far ahead finishes what was moving, and no later hold ends" {
+  pressed = Layer { ..layer(:pressed, 200.0, 0ms, 0ms), hold: 100ms }
+  var button = control_of([layer(:hovered, 100.0, 100ms, 100ms), pressed])
+  button.set(:hovered, true, 0ms)
+  _ = button.frame(1h)
+  expect button.frame(10ms).number(:size) == 100.0
+
+  button.set(:pressed, true, 20ms)
+  button.set(:pressed, false, 25ms)
+  frame = button.frame(30m)
+  expect frame.number(:size) == 200.0 and frame.next == :at(1h + 100ms)
 }
