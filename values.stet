@@ -104,15 +104,14 @@ fn channel_turns_round(given_up: u8, to: u8, current: u8) -> Bool {
 pub fn share_left(from: Value, to: Value, current: Value) -> Fraction {
   require from.is_same_kind(to), current.is_same_kind(to)
 
-  claim if current.is_midway(to, from) { result <= 0.99 }
+  claim never panics
+  claim if current.is_midway(to, from) { result <= 0.99 } by {
+    prove 1e-10 <= distance(from, to) <= 1e10
+    prove distance(current, to) <= 0.985 * distance(from, to)
+  }
 
   left = distance(current, to)
   whole = distance(from, to)
-  prove if current.is_midway(to, from) { 1e-10 <= whole <= 1e10 and left <= 0.985 * whole }
-  prove if 1e-10 <= whole <= 1e10 and 0.0 <= left <= 0.985 * whole {
-    left < whole and left / whole <= 0.99
-  }
-
   if left < whole { left / whole } else { 1.0 }
 }
 
