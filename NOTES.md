@@ -1,26 +1,38 @@
 # Notes
 
+## Open questions
+- Should a hold keep out a higher layer? A tap is to be seen "in the look that it began with", but
+  priority is the order of declaration alone, and today priority wins. So if a box is checked while
+  it's still pressed, a higher layer for pressed and checked covers the held one until the release.
+  An app that checks its box at the release, or later, never sees that.
+- Should a blocked press count in other layers' conditions? It's never to show, but a condition looks
+  only at what's on and off, and today it counts. So a focus ring that's blocked by pressed alone
+  goes out while a disabled button is pressed.
+
 ## What must always hold
-1. Once settled, each property exactly equals the value from the highest active state that sets it,
-   or its base value.
+1. Once settled, each property exactly equals the value from the highest layer whose condition is met
+   and that sets it, or its base value.
 2. An interrupted transition continues from the value on screen. Only a timing of 0ms jumps, and
    only for the properties that it applies to.
 3. A property whose target didn't change is never restarted.
-4. However brief a press is, it stays active for its whole hold, and then lets go. A press can
-   only go unheld if the designer wrote that it should, since every layer has to give its hold.
+4. However brief a press is, each of its layers whose condition it meets stays active for its whole
+   hold, whatever changes next, and then lets go. A press can only go unheld if the designer wrote
+   that it should, by a condition or by the hold that every layer has to give.
 5. A value that keeps going the same way is never hurried, and one that turns back midway to its
    previous target always is. No transition takes longer than its timing.
 6. An app that draws only when it's asked to misses nothing, and is left alone in the end.
 7. A value stays between where its transition started and its target.
 8. The frame rate never alters an animation, if each change is passed in before any frame for its
    time or later.
+9. A layer only counts while its condition is met, or during a hold that began when it was met.
+10. A press that comes and goes while it's blocked never shows, and asks for no frame.
 
 ## Other rules
 - Turning on a state that's already on, or off one that's already off, changes nothing. So a key
-  that repeats doesn't extend a hold.
-- A new press during a hold starts the hold again, even at the instant of the release. The states
-  that a control starts in aren't held.
-- A hold asks for a frame when it ends, even if a higher state hides it.
+  that repeats doesn't extend a hold, or start one after a block is lifted.
+- A new press during a hold starts the hold again, even at the instant of the release, if it meets
+  the layer's condition. The states that a control starts in aren't held.
+- A hold that's keeping a layer active asks for a frame when it ends, even if a higher layer hides it.
 - A property that's already at its new target stops there.
 - Turning round is judged by where a value lies, and not by how it last moved. So if a frame keeps
   apart a state's coming and going at one instant, a value between the two targets has turned round.
