@@ -7,14 +7,14 @@ import ./designs { Design }
 import ./transitions { Transition }
 import ./values { Value }
 
-// Whether the app has a state on, and when its latest hold ends.
-type Presence { is_on: Bool, held_until: Duration }
+// Whether a layer's condition is met, and when its latest hold ends.
+type Presence { is_met: Bool, held_until: Duration }
 
-fn Presence.is_active(self, now: Duration) -> Bool { @is_on or now < @held_until }
+fn Presence.is_active(self, now: Duration) -> Bool { @is_met or now < @held_until }
 
-// Returns when a state that's only being held will let go.
+// Returns when a layer that's only being held will let go.
 fn Presence.release(self, now: Duration) -> Duration? {
-  if not @is_on and now < @held_until { @held_until } else { none }
+  if not @is_met and now < @held_until { @held_until } else { none }
 }
 
 // `layer` is the one that the target came from, whose timing may be needed when it leaves.
@@ -23,14 +23,18 @@ type Track { layer: Size?, transition: Transition }
 pub type Control<State: Key + Copy + Owned, Property: Key + Copy + Owned> {
   pub readonly design: Design<State, Property>,
   internal readonly now: Duration,
-  presences: List<Presence>,  // One for each layer.
-  tracks: List<Track>,        // One for each property.
+  internal readonly states_on: List<State>,  // Just those that some layer names.
+  presences: List<Presence>,                 // One for each layer.
+  tracks: List<Track>,                       // One for each property.
 }
   claim @presences.size == @design.layers.size and @tracks.size == @design.base.size
   claim every position, track in @tracks {
     track.suits(@design, position) and track.transition.started <= @now
   }
   claim every i, presence in @presences { presence.held_until <= @now + @design.layers[i].hold }
+  claim every i, presence in @presences {
+    presence.is_met == @design.layers[i].is_met_by(@states_on)
+  }
 
 // When the control next has to be drawn, if no state changes first.
 pub type NextFrame =
@@ -49,36 +53,46 @@ pub fn Control.new(
   claim never panics
   claim result.design == design and result.now == now
   claim every presence in result.presences { presence.held_until <= now }
-  claim every i, layer in design.layers { result.presences[i].is_on == states.has(layer.state) }
+  claim every i, layer in design.layers { result.presences[i].is_met == layer.is_met_by(states) }
+  claim every state: State {
+    result.states_on.has(state) == (states.has(state) and design.names(state))
+  }
+
   claim result.is_on_course() and every track in result.tracks { track.transition.is_over(now) }
 
-  active = design.layers.map(layer => states.has(layer.state))
+  states_on = states.filter(state => design.names(state))
+  active = design.layers.map(layer => layer.is_met(states_on))
   tracks = List.filled_by(design.base.size, position => {
     winner = design.winner(position, active)
     Track { layer: winner.layer, transition: Transition.at_rest(winner.value, now) }
   })
 
-  presences = active.map(is_on => Presence { is_on, held_until: now })
-  Control { design, now, presences, tracks }
+  presences = active.map(is_met => Presence { is_met, held_until: now })
+  Control { design, now, states_on, presences, tracks }
 }
 
-// Turns a state on or off. A state that has no layer in the design changes nothing.
+// Turns a state on or off. A state that no layer names changes nothing.
 pub fn Control.set(edit self, state: State, is_on: Bool, now: Duration) {
   claim never panics
   claim terminates
   claim @design == old @design
-  claim every i, layer in @design.layers {
-    @presences[i].is_on == if layer.state == state { is_on } else { (old @presences)[i].is_on }
+  claim @states_on.has(state)
+    == if @design.names(state) { is_on } else { (old @states_on).has(state) }
+  claim every other: State {
+    other == state or @states_on.has(other) == (old @states_on).has(other)
   }
 
-  // Turning a state on starts its hold, and nothing else moves the end of it.
+  // A hold starts when a layer's own state is turned on and that meets its condition. Nothing else
+  // moves the end of it.
   claim every i, layer in @design.layers {
     @presences[i].held_until
-      == if @presences[i].is_on and not (old @presences)[i].is_on {
-        @now + layer.hold
-      } else {
-        (old @presences)[i].held_until
-      }
+      == if layer.state == state
+          and not (old @states_on).has(state)
+          and layer.is_met_by(@states_on) {
+            @now + layer.hold
+          } else {
+            (old @presences)[i].held_until
+          }
   }
 
   claim @now == max(old @now, now)
@@ -87,20 +101,25 @@ pub fn Control.set(edit self, state: State, is_on: Bool, now: Duration) {
   claim @has_arrived_from(old self)
 
   @advance(now)
+  if @states_on.has(state) == is_on or not @design.names(state) { return }
+  if is_on { @states_on.push(state) } else { @states_on.retain(other => other != state) }
 
   // Targets aren't picked until time moves on or a frame is drawn. So changes that share an instant
   // count as one, and no property is restarted by what came between them.
-  index = @design.layers.find_where(layer => layer.state == state) else return
-  edit presence = @presences[index]
-  if is_on and not presence.is_on { presence.held_until = @now + @design.layers[index].hold }
-  presence.is_on = is_on
+  for index, layer in @design.layers {
+    if not layer.names(state) { continue }
+
+    edit presence = @presences[index]
+    presence.is_met = layer.is_met(@states_on)
+    if presence.is_met and layer.state == state { presence.held_until = @now + layer.hold }
+  }
 }
 
 // Returns every property's value at this time, and when to ask again.
 pub fn Control.frame(edit self, now: Duration) -> Frame<Property> {
   claim never panics
   claim terminates
-  claim @design == old @design and @presences == old @presences
+  claim @design == old @design and @states_on == old @states_on and @presences == old @presences
   claim result.values.size == @design.base.size
   claim every position, (property, _) in result.values { property == @design.base[position].0 }
 
@@ -121,10 +140,10 @@ pub fn Control.frame(edit self, now: Duration) -> Frame<Property> {
   claim every position, track in @tracks { identical(track, (old self).track_at(position, @now)) }
   claim @has_same_future(old self) by { future_is_kept(old self, self) }
 
-  // A state counts for as long as it's on or held, and no longer.
+  // A layer counts for as long as it's met or held, and no longer.
   claim @is_on_course()
 
-  // Frames are asked for while something moves, and otherwise before any state lets go.
+  // Frames are asked for while something moves, and otherwise before any layer lets go.
   claim (result.next is :soon) == @tracks.any(track => not track.transition.is_over(@now))
   claim if result.next is :at(time) { @now < time and @active_at(time) != @active_at(@now) }
   claim every time: Duration {
@@ -140,7 +159,9 @@ pub fn Control.frame(edit self, now: Duration) -> Frame<Property> {
 
   // Once settled, each property has exactly the value that the states that are on give it.
   claim if result.next is :settled {
-    every position, (_, value) in result.values { @design.is_target(position, @turned_on(), value) }
+    every position, (_, value) in result.values {
+      @design.is_target(position, @design.met_by(@states_on), value)
+    }
   }
 
   @advance(now)
@@ -228,10 +249,8 @@ pub fn Frame.color(self, property: Property) -> Color {
 
 // The claims above are written in terms of these definitions, which are never compiled.
 
-spec fn Control.turned_on(self) -> [Bool] { @presences.map(presence => presence.is_on) }
-
 spec fn Control.active_at(self, time: Duration) -> [Bool] {
-  @presences.map(presence => presence.is_on or time < presence.held_until)
+  @presences.map(presence => presence.is_met or time < presence.held_until)
 }
 
 spec fn Control.is_on_course(self) -> Bool {
@@ -296,7 +315,7 @@ spec fn Track.suits<State: Key + Copy + Owned, Property: Key + Copy + Owned>(
 // microseconds, since a sum of Durations is clamped.
 internal spec fn Control.is_due_to_settle(self, quiet: Duration, time: Duration) -> Bool {
   @now <= quiet <= time
-    and (every presence in @presences { presence.is_on or presence.held_until <= quiet })
+    and (every presence in @presences { presence.is_met or presence.held_until <= quiet })
     and every layer in @design.layers {
       quiet.micros() + layer.longer_timing().micros() <= time.micros()
     }
@@ -353,7 +372,7 @@ internal spec fn Control.projected(self, position: Int, time: Duration) -> Value
 }
 
 internal spec fn Control.lets_go_at(self, layer: Int, time: Duration) -> Bool {
-  @presences.get(layer) is some(presence) and not presence.is_on and presence.held_until == time
+  @presences.get(layer) is some(presence) and not presence.is_met and presence.held_until == time
 }
 
 // A property's transition is untouched if no other target has applied to it at any time since.

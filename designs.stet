@@ -1,14 +1,19 @@
-// What a designer declares, and which state wins each property. States and properties are the
+// What a designer declares, and which layer wins each property. States and properties are the
 // caller's own types: usually two variants, or else Text.
 
 import ./timings { Length, Timing }
 import ./values { Value }
 
-// What one state does to a control. Once the state is turned on, it stays active for at least
-// `hold`, even if it's turned off sooner. That has no default, since a press whose hold was
-// forgotten would lose its brief taps. Give `0ms` to a state that should let go at once.
+// What a state does to a control. The layer's condition is met while its own state and all that it
+// `needs` are on, and none that it's `blocked_by` is.
+//
+// If turning its own state on meets the condition, the layer stays active for at least `hold`,
+// whatever changes next. That has no default, since a press whose hold was forgotten would lose its
+// brief taps. Give `0ms` to a layer that should let go at once.
 pub data Layer<State: Key + Copy + Owned, Property: Key + Copy + Owned> {
   state: State,
+  needs: List<State> = [],
+  blocked_by: List<State> = [],
   sets: List<(Property, Value)>,
   enter: Timing,
   leave: Timing,
@@ -42,7 +47,7 @@ DesignError<State: Shown, Property: Shown> is Shown {
   }
 }
 
-// `base` has each property's value for when no active state sets it. `layers` go from the lowest
+// `base` has each property's value for when no active layer sets it. `layers` go from the lowest
 // priority to the highest.
 pub fn Design.new(
   base: [(Property, Value)],
@@ -77,6 +82,21 @@ fn Layer.check_against(self, base: [(Property, Value)]) fails DesignError<State,
     if not value.is_same_kind(base_value) { fail :wrong_kind(@state, property) }
   }
 }
+
+internal fn Layer.is_met(self, states_on: [State]) -> Bool {
+  claim result == @is_met_by(states_on)
+
+  states_on.has(@state)
+    and @needs.all(state => states_on.has(state))
+    and not @blocked_by.any(state => states_on.has(state))
+}
+
+// Whether this state has any part in the layer's condition.
+internal fn Layer.names(self, state: State) -> Bool {
+  @state == state or @needs.has(state) or @blocked_by.has(state)
+}
+
+internal fn Design.names(self, state: State) -> Bool { @layers.any(layer => layer.names(state)) }
 
 pub fn value_in<Property: Key + Copy + Owned>(
   settings: [(Property, Value)],
@@ -186,6 +206,16 @@ internal spec fn Design.is_owner(self, position: Int, active: [Bool], owner: Siz
 // The base ranks below every layer.
 internal spec fn rank(layer: Size?) -> Int {
   if layer is some(index) { index } else { -1 }
+}
+
+internal spec fn Layer.is_met_by(self, states_on: [State]) -> Bool {
+  states_on.has(@state)
+    and (every state in @needs { states_on.has(state) })
+    and every state in @blocked_by { not states_on.has(state) }
+}
+
+internal spec fn Design.met_by(self, states_on: [State]) -> [Bool] {
+  @layers.map(layer => layer.is_met_by(states_on))
 }
 
 spec fn Layer.mentions(self, property: Property) -> Bool {

@@ -7,7 +7,7 @@ import ./timings { Length }
 
 // A new control's first frame has the values of the states that it was given, and nothing moves.
 pub fn start(design: Design<Int, Int>, states: [Int], now: Duration) -> Frame<Int> {
-  spec given = design.layers.map(layer => states.has(layer.state))
+  spec given = design.met_by(states)
 
   claim result.next is :settled and result.values.size == design.base.size
   claim every position, (_, value) in result.values { design.is_target(position, given, value) }
@@ -16,8 +16,8 @@ pub fn start(design: Design<Int, Int>, states: [Int], now: Duration) -> Frame<In
   control.frame(now)
 }
 
-// A change of state leaves every value on screen where it was, unless that very state sets the
-// property, and has a timing of 0ms in that direction.
+// A change of state leaves every value on screen where it was, unless it makes or breaks the
+// condition of a layer that sets the property, and has a timing of 0ms in that direction.
 pub fn interrupt(
   edit control: Control<Int, Int>,
   state: Int,
@@ -28,7 +28,9 @@ pub fn interrupt(
   claim result.1.values.size == control.design.base.size
   claim every position, (property, _) in control.design.base {
     result.1.values[position] == result.0.values[position] or any layer in control.design.layers {
-      layer.state == state and layer.snaps(property, is_on)
+      layer.names(state)
+        and layer.is_met_by(control.states_on) != layer.is_met_by((old control).states_on)
+        and layer.snaps(property, is_on != layer.blocked_by.has(state))
     }
   }
 
@@ -41,7 +43,7 @@ pub fn interrupt(
 }
 
 // From one microsecond to the next, each value only goes where its transition was taking it, unless
-// a state that sets it ends its hold just then, and leaves in 0ms.
+// a layer that sets it ends its hold just then, and leaves in 0ms.
 pub fn tick(edit control: Control<Int, Int>, now: Duration) -> (Control<Int, Int>, Frame<Int>) {
   claim result.1.values.size == control.design.base.size
   claim every position, (property, value) in result.1.values {
@@ -125,7 +127,7 @@ pub fn settle(
 }
 
 fn draw_at(edit control: Control<Int, Int>, times: [Duration]) {
-  claim control.has_same_future(old control)
+  claim control.has_same_future(old control) and control.states_on == (old control).states_on
   claim control.now == (old control).now or times.has(control.now)
 
   for time in times { _ = control.frame(time) }

@@ -9,7 +9,7 @@ proof fn stays_between_releases<State: Key + Copy + Owned, Property: Key + Copy 
 ) {
   require 0 <= position < control.tracks.size, control.now <= from < to
   require every presence in control.presences {
-    presence.is_on or not (from < presence.held_until < to)
+    presence.is_met or not (from < presence.held_until < to)
   }
 
   decreases to.micros() - from.micros()

@@ -1,0 +1,199 @@
+// Layers that need other states, or are blocked by them.
+
+import layers { Control, Design, Layer, Length, NextFrame, Timing }
+
+type State = hovered | pressed | disabled | focused | keyboard
+type Property = scale | opacity | ring
+type Widget = Control<State, Property>
+
+fn layer(
+  state: State,
+  property: Property,
+  value: F64,
+  enter: Length,
+  leave: Length,
+) -> Layer<State, Property> {
+  Layer {
+    state,
+    sets: [(property, :number(value))],
+    enter: Timing(enter, :linear),
+    leave: Timing(leave, :linear),
+    hold: 0ms,
+  }
+}
+
+fn new_button(states: [State] = []) -> Widget {
+  design = Design<State, Property>.new(
+    [(:scale, :number(100.0)), (:opacity, :number(100.0))],
+    [
+      Layer { ..layer(:hovered, :scale, 110.0, 100ms, 200ms), blocked_by: [:disabled] },
+      Layer { ..layer(:pressed, :scale, 90.0, 50ms, 100ms), blocked_by: [:disabled], hold: 150ms },
+      layer(:disabled, :opacity, 40.0, 60ms, 60ms),
+    ],
+  )
+
+  Control.new(design, 0ms, states)
+}
+
+fn expect_moving(edit widget: Widget, time: Duration, property: Property, value: F64) {
+  frame = widget.frame(time)
+  expect frame.number(property).is_near(value, 1e-9)
+  expect frame.next == :soon
+}
+
+fn expect_still(
+  edit widget: Widget,
+  time: Duration,
+  property: Property,
+  value: F64,
+  next: NextFrame,
+) {
+  frame = widget.frame(time)
+  expect frame.number(property) == value
+  expect frame.next == next
+}
+
+// It settles at just this time, and no sooner.
+fn expect_settles(edit widget: Widget, time: Duration, property: Property, value: F64) {
+  expect widget.frame(time - 1us).next == :soon
+  expect_still(edit widget, time, property, value, :settled)
+}
+
+test "a disabled button ignores a hover and a tap, and shows the hover once it's enabled" {
+  var button = new_button([:disabled])
+  for (state, is_on, time, drawn) in [
+    (State.hovered, true, 0ms, 0ms),
+    (State.pressed, true, 10ms, 12ms),
+    (State.pressed, false, 15ms, 16ms),
+  ] {
+    button.set(state, is_on, time)
+    expect_still(edit button, drawn, :scale, 100.0, :settled)
+    expect_still(edit button, drawn, :opacity, 40.0, :settled)
+  }
+
+  button.set(:disabled, false, 50ms)
+  expect_moving(edit button, 60ms, :scale, 101.0)
+  expect_moving(edit button, 100ms, :scale, 105.0)
+  expect_settles(edit button, 150ms, :scale, 110.0)
+}
+
+test "a layer that's blocked leaves by its own timing, and turns round when the block is lifted" {
+  var button = new_button([:hovered])
+  button.set(:disabled, true, 0ms)
+  expect_moving(edit button, 30ms, :scale, 108.5)
+  expect_moving(edit button, 30ms, :opacity, 70.0)
+
+  button.set(:disabled, false, 100ms)
+  expect_moving(edit button, 100ms, :scale, 105.0)
+  expect_moving(edit button, 125ms, :scale, 107.5)
+  expect_moving(edit button, 150ms, :scale, 110.0)
+  expect_settles(edit button, 160ms, :opacity, 100.0)
+}
+
+test "a tap that disables its own button is seen in full" {
+  var button = new_button()
+  button.set(:pressed, true, 0ms)
+  button.set(:pressed, false, 0ms)
+  button.set(:disabled, true, 0ms)
+  expect_moving(edit button, 25ms, :scale, 95.0)
+  expect_still(edit button, 60ms, :scale, 90.0, :at(150ms))
+  expect_moving(edit button, 200ms, :scale, 95.0)
+  expect_settles(edit button, 250ms, :scale, 100.0)
+}
+
+test "a tap just after the button is disabled isn't seen, even at the same instant" {
+  var button = new_button()
+  button.set(:disabled, true, 0ms)
+  button.set(:pressed, true, 0ms)
+  button.set(:pressed, false, 0ms)
+  for time in [0ms, 25ms, 59ms] { expect button.frame(time).number(:scale) == 100.0 }
+  expect_settles(edit button, 60ms, :scale, 100.0)
+}
+
+test "a hold asks for a frame while its state is still on, and lifting a block starts no hold" {
+  var button = new_button()
+  button.set(:pressed, true, 0ms)
+  button.set(:disabled, true, 20ms)
+  expect_still(edit button, 80ms, :scale, 90.0, :at(150ms))
+  expect_settles(edit button, 250ms, :scale, 100.0)
+
+  button.set(:disabled, false, 300ms)
+  button.set(:pressed, false, 320ms)
+  expect_moving(edit button, 320ms, :scale, 96.0)
+  expect_moving(edit button, 340ms, :scale, 98.0)
+  expect_settles(edit button, 360ms, :scale, 100.0)
+}
+
+test "a blocked press doesn't extend an earlier hold, even if the block is lifted at once" {
+  var button = new_button()
+  button.set(:pressed, true, 0ms)
+  button.set(:pressed, false, 5ms)
+  button.set(:disabled, true, 100ms)
+  button.set(:pressed, true, 100ms)
+  button.set(:disabled, false, 100ms)
+  button.set(:pressed, false, 110ms)
+  expect_still(edit button, 110ms, :scale, 90.0, :at(150ms))
+}
+
+test "a key that repeats after a block is lifted starts no hold" {
+  var button = new_button([:disabled])
+  button.set(:pressed, true, 0ms)
+  button.set(:disabled, false, 10ms)
+  button.set(:pressed, true, 20ms)
+  button.set(:pressed, false, 60ms)
+  expect_settles(edit button, 160ms, :scale, 100.0)
+}
+
+fn new_ring(
+  ring: Layer<State, Property>,
+  others: [Layer<State, Property>],
+  states: [State],
+) -> Widget {
+  design =
+    Design<State, Property>.new([(:ring, :number(0.0)), (:scale, :number(100.0))], [ring] + others)
+  Control.new(design, 0ms, states)
+}
+
+fn focus_ring() -> Layer<State, Property> { layer(:focused, :ring, 4.0, 100ms, 100ms) }
+
+test "a layer can need a state that has no layer" {
+  var field = new_ring(Layer { ..focus_ring(), needs: [:keyboard] }, [], [])
+  field.set(:focused, true, 0ms)
+  for time in [0ms, 50ms] { expect_still(edit field, time, :ring, 0.0, :settled) }
+
+  field.set(:keyboard, true, 100ms)
+  expect_moving(edit field, 150ms, :ring, 2.0)
+  expect_settles(edit field, 200ms, :ring, 4.0)
+}
+
+test "starting states count toward a condition, and aren't held" {
+  ring = Layer { ..focus_ring(), needs: [:keyboard], hold: each(0ms, 1s) }
+  var field = new_ring(ring, [], [:keyboard, :focused, :keyboard])
+  expect_still(edit field, 0ms, :ring, 4.0, :settled)
+
+  // It was given twice, but only has to be turned off once.
+  field.set(:keyboard, false, 0ms)
+  expect_settles(edit field, 100ms, :ring, 0.0)
+}
+
+test "a condition doesn't look at a hold" {
+  pressed = Layer { ..layer(:pressed, :scale, 90.0, 0ms, 0ms), hold: 1s }
+  var needy = new_ring(Layer { ..focus_ring(), needs: [:pressed] }, [pressed], [:focused])
+  var shy = new_ring(Layer { ..focus_ring(), blocked_by: [:pressed] }, [pressed], [:focused])
+  for is_on in [true, false] {
+    needy.set(:pressed, is_on, 0ms)
+    shy.set(:pressed, is_on, 0ms)
+  }
+
+  expect_still(edit needy, 500ms, :ring, 0.0, :at(1s))
+  expect_still(edit shy, 500ms, :ring, 4.0, :at(1s))
+}
+
+test "a press whose own layer is blocked still counts in another layer's condition" {
+  pressed = Layer { ..layer(:pressed, :scale, 90.0, 0ms, 0ms), blocked_by: [:disabled] }
+  ring = Layer { ..focus_ring(), blocked_by: [:pressed] }
+  var button = new_ring(ring, [pressed], [:focused, :disabled])
+  button.set(:pressed, true, 0ms)
+  expect_settles(edit button, 100ms, :ring, 0.0)
+  expect button.frame(100ms).number(:scale) == 100.0
+}
