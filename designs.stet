@@ -33,6 +33,7 @@ pub type DesignError<State: Key + Copy + Owned, Property: Key + Copy + Owned> =
   | repeated_property(State, Property)
   | no_base(State, Property)
   | wrong_kind(State, Property)
+  | named_twice(State, State)  // The layer's own state, and then the one that it repeats.
 
 DesignError<State: Shown, Property: Shown> is Shown {
   fn text(self) -> Text {
@@ -43,6 +44,7 @@ DesignError<State: Shown, Property: Shown> is Shown {
       :no_base(state, property) => "{state} sets {property}, which has no base value"
       :wrong_kind(state, property) =>
         "{state} sets {property} to another kind of value than its base"
+      :named_twice(state, repeated) => "{state} has a layer that names {repeated} twice"
     }
   }
 }
@@ -61,6 +63,7 @@ pub fn Design.new(
   }
 
   for index, layer in layers {
+    if layer.repeated_name() is some(state) { fail :named_twice(layer.state, state) }
     if layers[..index].any(lower => lower.state == layer.state) {
       fail :repeated_state(layer.state)
     }
@@ -69,6 +72,21 @@ pub fn Design.new(
   }
 
   Design { base: Frozen.of(copy base), layers: Frozen.of(copy layers) }
+}
+
+// Returns a state that the layer names more than once, as its own or in either list.
+fn Layer.repeated_name(self) -> State? {
+  claim (result is none) == @names_each_once()
+
+  for index, state in @needs {
+    if state == @state or @needs[..index].has(state) { return state }
+  }
+
+  for index, state in @blocked_by {
+    if state == @state or @needs.has(state) or @blocked_by[..index].has(state) { return state }
+  }
+
+  none
 }
 
 fn Layer.check_against(self, base: [(Property, Value)]) fails DesignError<State, Property> {
@@ -157,10 +175,17 @@ spec fn is_sound<State: Key + Copy + Owned, Property: Key + Copy + Owned>(
   layers: [Layer<State, Property>],
 ) -> Bool {
   has_no_repeats(base)
-    and (every layer in layers { layer.fits(base) })
+    and (every layer in layers { layer.fits(base) and layer.names_each_once() })
     and every i in 0..layers.size {
       every j in 0..i { layers[i].state != layers[j].state }
     }
+}
+
+spec fn Layer.names_each_once(self) -> Bool {
+  named = [@state] + @needs + @blocked_by
+  every i in 0..named.size {
+    every j in 0..i { named[i] != named[j] }
+  }
 }
 
 spec fn Layer.fits(self, base: [(Property, Value)]) -> Bool {

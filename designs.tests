@@ -1,6 +1,6 @@
 import colors
 
-type State = hovered | pressed
+type State = hovered | pressed | checked | focused
 type Property = width | height
 type Settings = List<(Property, Value)>
 
@@ -47,6 +47,28 @@ test "a design that's ambiguous or can't be animated is refused" {
 
   expect refusal(base, [layer(:pressed, [(:height, :color(colors.rgb(0, 0, 0)))])])
     == "pressed sets height to another kind of value than its base"
+}
+
+fn conditional(
+  state: State,
+  needs: List<State>,
+  blocked_by: List<State>,
+) -> Layer<State, Property> {
+  Layer { ..layer(state, []), needs, blocked_by }
+}
+
+test "a layer that names a state twice is refused" {
+  for own in [conditional(:hovered, [], [:hovered]), conditional(:hovered, [:hovered], [])] {
+    expect refusal(base, [own]) == "hovered has a layer that names hovered twice"
+  }
+
+  for other in [
+    conditional(:hovered, [:checked], [:checked]),
+    conditional(:hovered, [:checked, :checked], []),
+    conditional(:hovered, [:focused], [:checked, :pressed, :checked]),
+  ] {
+    expect refusal(base, [other]) == "hovered has a layer that names checked twice"
+  }
 }
 
 test "a design may be empty" { expect refusal([], []) == "accepted" }
