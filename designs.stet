@@ -30,6 +30,7 @@ pub type Design<State: Key + Copy + Owned, Property: Key + Copy + Owned> {
 pub type DesignError<State: Key + Copy + Owned, Property: Key + Copy + Owned> =
   | repeated_base(Property)
   | repeated_state(State)
+  | repeated_condition(State)
   | repeated_property(State, Property)
   | no_base(State, Property)
   | wrong_kind(State, Property)
@@ -40,6 +41,7 @@ DesignError<State: Shown, Property: Shown> is Shown {
     match self {
       :repeated_base(property) => "{property} has two base values"
       :repeated_state(state) => "{state} has two layers"
+      :repeated_condition(state) => "{state} has two layers with the same condition"
       :repeated_property(state, property) => "{state} sets {property} twice"
       :no_base(state, property) => "{state} sets {property}, which has no base value"
       :wrong_kind(state, property) =>
@@ -50,7 +52,8 @@ DesignError<State: Shown, Property: Shown> is Shown {
 }
 
 // `base` has each property's value for when no active layer sets it. `layers` go from the lowest
-// priority to the highest.
+// priority to the highest, however many states each names. A state may have several layers, if
+// their conditions differ.
 pub fn Design.new(
   base: [(Property, Value)],
   layers: [Layer<State, Property>],
@@ -64,8 +67,12 @@ pub fn Design.new(
 
   for index, layer in layers {
     if layer.repeated_name() is some(state) { fail :named_twice(layer.state, state) }
-    if layers[..index].any(lower => lower.state == layer.state) {
-      fail :repeated_state(layer.state)
+    if layers[..index].any(lower => lower.has_same_condition(layer)) {
+      if layer.needs.is_empty() and layer.blocked_by.is_empty() {
+        fail :repeated_state(layer.state)
+      }
+
+      fail :repeated_condition(layer.state)
     }
 
     layer.check_against(base)
@@ -87,6 +94,18 @@ fn Layer.repeated_name(self) -> State? {
   }
 
   none
+}
+
+fn Layer.has_same_condition(self, other: Layer<State, Property>) -> Bool {
+  claim result == @duplicates(other)
+
+  @state == other.state
+    and are_same_states(@needs, other.needs)
+    and are_same_states(@blocked_by, other.blocked_by)
+}
+
+fn are_same_states<State: Key + Copy + Owned>(first: [State], second: [State]) -> Bool {
+  first.all(state => second.has(state)) and second.all(state => first.has(state))
 }
 
 fn Layer.check_against(self, base: [(Property, Value)]) fails DesignError<State, Property> {
@@ -177,7 +196,7 @@ spec fn is_sound<State: Key + Copy + Owned, Property: Key + Copy + Owned>(
   has_no_repeats(base)
     and (every layer in layers { layer.fits(base) and layer.names_each_once() })
     and every i in 0..layers.size {
-      every j in 0..i { layers[i].state != layers[j].state }
+      every j in 0..i { not layers[j].duplicates(layers[i]) }
     }
 }
 
@@ -185,6 +204,13 @@ spec fn Layer.names_each_once(self) -> Bool {
   named = [@state] + @needs + @blocked_by
   every i in 0..named.size {
     every j in 0..i { named[i] != named[j] }
+  }
+}
+
+spec fn Layer.duplicates(self, other: Layer<State, Property>) -> Bool {
+  @state == other.state and every state: State {
+    @needs.has(state) == other.needs.has(state)
+      and @blocked_by.has(state) == other.blocked_by.has(state)
   }
 }
 

@@ -71,6 +71,31 @@ test "a layer that names a state twice is refused" {
   }
 }
 
+test "two layers with the same condition are refused, in whatever order it's listed" {
+  forward: List<State> = [:checked, :focused]
+  backward = forward.reversed()
+  for pair in [
+    [conditional(:hovered, forward, []), conditional(:hovered, backward, [])],
+    [conditional(:hovered, [], forward), conditional(:hovered, [], backward)],
+  ] {
+    expect refusal(base, pair) == "hovered has two layers with the same condition"
+  }
+}
+
+test "two layers are accepted if their own states or either of their lists differ" {
+  for other in [
+    conditional(:hovered, [], [:checked]),
+    conditional(:checked, [:hovered], []),
+    conditional(:hovered, [], []),
+    conditional(:hovered, [:checked, :focused], []),
+    conditional(:hovered, [:checked], [:focused]),
+  ] {
+    combined = conditional(:hovered, [:checked], [])
+    expect refusal(base, [combined, other]) == "accepted"
+    expect refusal(base, [other, combined]) == "accepted"
+  }
+}
+
 test "a design may be empty" { expect refusal([], []) == "accepted" }
 
 test "states and properties can be named by text" {

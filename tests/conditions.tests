@@ -2,8 +2,8 @@
 
 import layers { Control, Design, Layer, Length, NextFrame, Timing }
 
-type State = hovered | pressed | disabled | focused | keyboard
-type Property = scale | opacity | ring
+type State = hovered | pressed | disabled | focused | keyboard | checked
+type Property = scale | opacity | ring | shade
 type Widget = Control<State, Property>
 
 fn layer(
@@ -196,4 +196,73 @@ test "a press whose own layer is blocked still counts in another layer's conditi
   button.set(:pressed, true, 0ms)
   expect_settles(edit button, 100ms, :ring, 0.0)
   expect button.frame(100ms).number(:scale) == 100.0
+}
+
+fn new_checkbox(states: [State] = []) -> Widget {
+  design = Design<State, Property>.new(
+    [(:shade, :number(0.0))],
+    [
+      layer(:hovered, :shade, 10.0, 100ms, 100ms),
+      layer(:checked, :shade, 50.0, 200ms, 200ms),
+      Layer { ..layer(:hovered, :shade, 60.0, 40ms, 80ms), needs: [:checked] },
+      Layer { ..layer(:pressed, :shade, 20.0, 20ms, 60ms), blocked_by: [:checked], hold: 100ms },
+      Layer { ..layer(:pressed, :shade, 80.0, 20ms, 60ms), needs: [:checked], hold: 100ms },
+    ],
+  )
+
+  Control.new(design, 0ms, states)
+}
+
+test "a combined layer enters and leaves by its own timings, whichever state changed" {
+  var checkbox = new_checkbox([:hovered])
+  checkbox.set(:checked, true, 0ms)
+  expect_moving(edit checkbox, 20ms, :shade, 35.0)
+  expect_settles(edit checkbox, 40ms, :shade, 60.0)
+
+  checkbox.set(:hovered, false, 100ms)
+  expect_moving(edit checkbox, 140ms, :shade, 55.0)
+  expect_settles(edit checkbox, 180ms, :shade, 50.0)
+}
+
+test "a tap that checks its own box is seen in the look that it began with" {
+  // Either order will do, since the other pressed layer isn't held.
+  is_checked_first = each(false, true)
+  var checkbox = new_checkbox()
+  checkbox.set(:pressed, true, 0ms)
+  if is_checked_first { checkbox.set(:checked, true, 5ms) }
+  checkbox.set(:pressed, false, 5ms)
+  checkbox.set(:checked, true, 5ms)
+  expect_moving(edit checkbox, 10ms, :shade, 10.0)
+  expect_still(edit checkbox, 20ms, :shade, 20.0, :at(100ms))
+  expect_moving(edit checkbox, 130ms, :shade, 35.0)
+  expect_settles(edit checkbox, 160ms, :shade, 50.0)
+}
+
+test "a box that's checked while it's still pressed shows the higher layer until the release" {
+  var checkbox = new_checkbox()
+  checkbox.set(:pressed, true, 0ms)
+  checkbox.set(:checked, true, 5ms)
+  expect_still(edit checkbox, 25ms, :shade, 80.0, :at(100ms))
+
+  checkbox.set(:pressed, false, 30ms)
+  expect_still(edit checkbox, 90ms, :shade, 20.0, :at(100ms))
+}
+
+test "each of a state's layers has its own hold" {
+  var checkbox = new_checkbox([:checked])
+  for time in [0ms, 70ms] {
+    checkbox.set(:pressed, true, time)
+    checkbox.set(:pressed, false, time + 5ms)
+    checkbox.set(:checked, time > 0ms, time + 5ms)
+  }
+
+  expect_still(edit checkbox, 80ms, :shade, 80.0, :at(100ms))
+  expect_still(edit checkbox, 160ms, :shade, 20.0, :at(170ms))
+  expect_settles(edit checkbox, 230ms, :shade, 50.0)
+}
+
+test "a layer that names more states doesn't outrank one that's declared later" {
+  combined = Layer { ..focus_ring(), needs: [:keyboard] }
+  var field = new_ring(combined, [layer(:focused, :ring, 1.0, 0ms, 0ms)], [:focused, :keyboard])
+  expect_still(edit field, 0ms, :ring, 1.0, :settled)
 }
