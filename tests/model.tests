@@ -25,6 +25,15 @@ type Pace { length: Level, shape: Shape }
 type Plan { sets: [Level?; 4], enter: Pace, leave: Pace, hold: Level, starts_on: Bool }
 type Step { wait: Wait, state: Index, is_on: Bool, draws: Bool }
 
+// A layer's own state, and the part that each state has in its condition. Its own state's is
+// unused.
+type Role = ignored | needed | blocking
+type Condition { state: Index, roles: [Role; 3] }
+
+fn Condition.states_with(self, role: Role) -> List<Int> {
+  [0, 1, 2].filter(state => state != @state and @roles[state] == role)
+}
+
 // A number has one channel, and a color has red, green, blue and alpha.
 type Channels = List<F64>
 
@@ -60,11 +69,13 @@ fn channels_in(frame: Frame<Int>, property: Int) -> Channels {
   [color.red(), color.green(), color.blue(), color.alpha()].map(byte => F64(byte))
 }
 
-fn design_of(plans: [Plan]) -> Design<Int, Int> {
+fn design_of(plans: [Plan; 3], conditions: [Condition; 3]) -> Design<Int, Int> {
   var declared = List<Layer<Int, Int>>()
-  for state, plan in plans {
+  for index, plan in plans {
     var layer = Layer<Int, Int> {
-      state,
+      state: conditions[index].state,
+      needs: conditions[index].states_with(:needed),
+      blocked_by: conditions[index].states_with(:blocking),
       sets: [],
       enter: Timing(plan.enter.length * 10ms, plan.enter.shape.easing),
       leave: Timing(plan.leave.length * 10ms, plan.leave.shape.easing),
@@ -164,16 +175,18 @@ fn Mover.expect_shown(self, shown: Channels) {
   }
 }
 
+// `is_on` has an item for each state, and `hold_left` has one for each layer.
 type Model {
   plans: [Plan; 3],
+  conditions: [Condition; 3],
   now: Duration = 0ms,
   is_on: List<Bool>,
   hold_left: [Int; 3] = [0; 3],
   movers: List<Mover> = [],
 }
 
-fn Model.new(plans: [Plan; 3]) -> Model {
-  var model = Model { plans, is_on: plans.map(plan => plan.starts_on) }
+fn Model.new(plans: [Plan; 3], conditions: [Condition; 3]) -> Model {
+  var model = Model { plans, conditions, is_on: plans.map(plan => plan.starts_on) }
   for property in 0..palette.size {
     (owner, target) = model.winner(property)
     model.movers.push(Mover { owner, start: target, target, came_from: target })
@@ -182,16 +195,34 @@ fn Model.new(plans: [Plan; 3]) -> Model {
   model
 }
 
+fn Model.is_met(self, layer: Int) -> Bool {
+  condition = @conditions[layer]
+  for state, role in condition.roles {
+    if state == condition.state or role == :needed {
+      if not @is_on[state] { return false }
+    } else if role == :blocking and @is_on[state] {
+      return false
+    }
+  }
+
+  true
+}
+
 fn Model.set(edit self, state: Index, is_on: Bool) {
-  if is_on and not @is_on[state] { @hold_left[state] = @plans[state].hold * 10 }
+  is_press = is_on and not @is_on[state]
   @is_on[state] = is_on
+  for layer in 0..3 {
+    if is_press and @conditions[layer].state == state and @is_met(layer) {
+      @hold_left[layer] = @plans[layer].hold * 10
+    }
+  }
 }
 
 fn Model.winner(self, property: Int) -> (Int, Channels) {
   var owner = -1, chosen = 0
-  for state, plan in @plans {
-    if (@is_on[state] or @hold_left[state] > 0) and plan.sets[property] is some(level) {
-      owner = state
+  for layer, plan in @plans {
+    if (@is_met(layer) or @hold_left[layer] > 0) and plan.sets[property] is some(level) {
+      owner = layer
       chosen = level
     }
   }
@@ -234,8 +265,8 @@ fn Model.next(self) -> NextFrame {
   if @movers.any(mover => mover.is_moving()) { return :soon }
 
   for wait in 1..=30 {
-    for state, left in @hold_left {
-      if left == wait and not @is_on[state] { return :at(@now + wait * 1ms) }
+    for layer, left in @hold_left {
+      if left == wait and not @is_met(layer) { return :at(@now + wait * 1ms) }
     }
   }
 
@@ -263,9 +294,10 @@ fn Model.tick(edit self, control: Control<Int, Int>) {
   for edit mover in @movers { mover.elapsed += 1000.0 }
 }
 
-test "a control agrees with the model" (plans: [Plan; 3], steps: List<Step>) {
+fn compare_with_model(plans: [Plan; 3], conditions: [Condition; 3], steps: [Step]) {
   states = [0, 1, 2].filter(state => plans[state].starts_on)
-  var control = Control.new(design_of(plans), 0ms, states), model = Model.new(plans)
+  var control = Control.new(design_of(plans, conditions), 0ms, states)
+  var model = Model.new(plans, conditions)
   for step in steps {
     for _ in 0..step.wait { model.tick(control) }
     control.set(step.state, step.is_on, model.now)
@@ -280,4 +312,30 @@ test "a control agrees with the model" (plans: [Plan; 3], steps: List<Step>) {
   }
 
   expect control.frame(model.now).next == :settled
+}
+
+test "a control agrees with the model" (plans: [Plan; 3], steps: List<Step>) {
+  plain = [
+    Condition { state: 0, roles: [:ignored; 3] },
+    Condition { state: 1, roles: [:ignored; 3] },
+    Condition { state: 2, roles: [:ignored; 3] },
+  ]
+
+  compare_with_model(plans, plain, steps)
+}
+
+test "a control whose layers have conditions agrees with the model" (
+  plans: [Plan; 3],
+  conditions: [Condition; 3],
+  steps: List<Step>,
+) {
+  distinct = Set.of(conditions.map(condition => {
+    (Int(condition.state), condition.states_with(:needed), condition.states_with(:blocking))
+  }))
+
+  if distinct.size < 3 {
+    expect design_of(plans, conditions) fails :repeated_state(_) | :repeated_condition(_)
+  } else {
+    compare_with_model(plans, conditions, steps)
+  }
 }
