@@ -82,6 +82,13 @@ pub fn Control.set(edit self, state: State, is_on: Bool, now: Duration) {
     other == state or @states_on.has(other) == (old @states_on).has(other)
   }
 
+  // Their order depends on nothing but the changes, so earlier frames leave no trace in it.
+  claim @states_on == match (@states_on.has(state), (old @states_on).has(state)) {
+    (true, false) => old @states_on + [state]
+    (false, true) => (old @states_on).filter(other => other != state)
+    else => old @states_on
+  }
+
   // A hold starts when a layer's own state is turned on and that meets its condition. Nothing else
   // moves the end of it.
   claim every i, layer in @design.layers {

@@ -13,6 +13,7 @@ pub fn start(design: Design<Int, Int>, states: [Int], now: Duration) -> Frame<In
   claim every position, (_, value) in result.values { design.is_target(position, given, value) }
 
   var control = Control.new(design, now, states)
+  prove design.met_by(control.states_on) == given
   control.frame(now)
 }
 
@@ -99,6 +100,7 @@ pub fn set_late(
 
   var often = copy control
   draw_at(edit often, times)
+  proof controls.arrive_together(control, often, now)
   often.set(state, is_on, now)
   control.set(state, is_on, now)
   often

@@ -64,6 +64,23 @@ proof fn agree_at<State: Key + Copy + Owned, Property: Key + Copy + Owned>(
   if after.now < time { agree_at(before, after, position, time - 1us) }
 }
 
+// They also agree just before each later frame, which is where a change of state finds them.
+internal proof fn arrive_together(
+  before: Control<Int, Int>,
+  after: Control<Int, Int>,
+  time: Duration,
+) {
+  claim if after.has_same_future(before) and after.now < time {
+    every position in 0..after.tracks.size {
+      identical(after.track_before(position, time), before.track_before(position, time))
+    }
+  } by {
+    prove every position in 0..after.tracks.size {
+      identical(after.track_at(position, time - 1us), before.track_at(position, time - 1us))
+    }
+  }
+}
+
 // Once the last hold has ended, no new transition starts.
 proof fn comes_to_rest<State: Key + Copy + Owned, Property: Key + Copy + Owned>(
   control: Control<State, Property>,
