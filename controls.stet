@@ -102,6 +102,14 @@ pub fn Control.set(edit self, state: State, is_on: Bool, now: Duration) {
           }
   }
 
+  // No change cuts a hold short.
+  claim every i, presence in @presences { presence.held_until >= (old @presences)[i].held_until }
+
+  // While a state is blocked, its coming and going make no difference to what's shown.
+  claim if @design.blocks(state, old @states_on) { @has_same_future(old self) } by {
+    future_is_kept_on_arrival(old self, self)
+  }
+
   claim @now == max(old @now, now)
   claim @continues_from(old self)
   claim @restarts_only_what_changed(old self)

@@ -269,6 +269,15 @@ internal spec fn Design.met_by(self, states_on: [State]) -> [Bool] {
   @layers.map(layer => layer.is_met_by(states_on))
 }
 
+// Whether every layer that names this state is blocked by another one that's on.
+internal spec fn Design.blocks(self, state: State, states_on: [State]) -> Bool {
+  every layer in @layers {
+    if layer.names(state) {
+      any other in layer.blocked_by { other != state and states_on.has(other) }
+    }
+  }
+}
+
 spec fn Layer.mentions(self, property: Property) -> Bool {
   any setting in @sets { setting.0 == property }
 }

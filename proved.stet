@@ -43,6 +43,24 @@ pub fn interrupt(
   (before, after)
 }
 
+// A press that comes and goes while it's blocked never shows, and asks for no frame. Whether it's
+// still on or not, a frame is the same as if it had never come.
+pub fn press_while_blocked(
+  edit control: Control<Int, Int>,
+  state: Int,
+  calls: [Call],
+  now: Duration,
+) -> (Frame<Int>, Frame<Int>) {
+  claim if (old control).design.blocks(state, (old control).states_on)
+      and every call in calls { call.time <= now } {
+    result.0 == result.1
+  }
+
+  var pressed = copy control
+  make_calls(edit pressed, state, calls)
+  (pressed.frame(now), control.frame(now))
+}
+
 // From one microsecond to the next, each value only goes where its transition was taking it, unless
 // a layer that sets it ends its hold just then, and leaves in 0ms.
 pub fn tick(edit control: Control<Int, Int>, now: Duration) -> (Control<Int, Int>, Frame<Int>) {
@@ -133,4 +151,26 @@ fn draw_at(edit control: Control<Int, Int>, times: [Duration]) {
   claim control.now == (old control).now or times.has(control.now)
 
   for time in times { _ = control.frame(time) }
+}
+
+// This turns a state on or off, or else draws a frame.
+pub data Call { is_on: Bool?, time: Duration }
+
+fn make_calls(edit control: Control<Int, Int>, state: Int, calls: [Call]) {
+  spec is_blocked = (old control).design.blocks(state, (old control).states_on)
+
+  claim if is_blocked { control.has_same_future(old control) }
+  claim control.now == (old control).now or any call in calls { call.time == control.now }
+
+  for call in calls {
+    invariant if is_blocked {
+      control.design.blocks(state, control.states_on) and control.has_same_future(old control)
+    }
+
+    if call.is_on is some(is_on) {
+      control.set(state, is_on, call.time)
+    } else {
+      _ = control.frame(call.time)
+    }
+  }
 }

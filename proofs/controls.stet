@@ -46,6 +46,27 @@ proof fn future_is_kept<State: Key + Copy + Owned, Property: Key + Copy + Owned>
   }
 }
 
+// That's so even if one of them has yet to pick its targets for that moment.
+proof fn future_is_kept_on_arrival<State: Key + Copy + Owned, Property: Key + Copy + Owned>(
+  before: Control<State, Property>,
+  after: Control<State, Property>,
+) {
+  require identical(after.design, before.design), after.presences == before.presences
+  require before.now <= after.now, after.has_arrived_from(before)
+
+  claim after.has_same_future(before)
+
+  prove every position in 0..after.tracks.size {
+    every time: Duration {
+      if after.now <= time {
+        identical(after.track_at(position, time), before.track_at(position, time))
+      }
+    }
+  } by {
+    agree_at(before, after, position, time)
+  }
+}
+
 proof fn agree_at<State: Key + Copy + Owned, Property: Key + Copy + Owned>(
   before: Control<State, Property>,
   after: Control<State, Property>,
@@ -54,7 +75,7 @@ proof fn agree_at<State: Key + Copy + Owned, Property: Key + Copy + Owned>(
 ) {
   require identical(after.design, before.design), after.presences == before.presences
   require 0 <= position < after.tracks.size, before.now <= after.now
-  require identical(after.tracks[position], before.track_at(position, after.now))
+  require identical(after.track_at(position, after.now), before.track_at(position, after.now))
   decreases time.micros() - after.now.micros()
 
   claim if after.now <= time {
