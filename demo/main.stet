@@ -1,10 +1,10 @@
-// Plays a second in the life of a button, and prints a line for each frame that it asks for. The
-// clock is simulated. In an app, the events and the display's refreshes would supply the times.
+// Plays a moment in the life of a toggle button, and prints a line for each frame that it asks for.
+// The clock is simulated. In an app, the events and the display's refreshes would supply the times.
 
 import colors
 import layers { Control, Design, Frame, Layer, Timing }
 
-type State = hovered | pressed | disabled
+type State = hovered | checked | pressed | disabled
 type Property = width | fill
 
 data Event { time: Duration, state: State, is_on: Bool }
@@ -17,18 +17,40 @@ const events: List<Event> = [
   Event { time: 40ms, state: :hovered, is_on: false },
   Event { time: 200ms, state: :hovered, is_on: true },
 
-  // This tap falls between two refreshes.
+  // This tap falls between two refreshes, and checks the button.
   Event { time: 405ms, state: :pressed, is_on: true },
   Event { time: 410ms, state: :pressed, is_on: false },
+  Event { time: 410ms, state: :checked, is_on: true },
 
-  // The fill turns gray while the width is still on its way back.
-  Event { time: 600ms, state: :disabled, is_on: true },
+  // The pointer is still there, but the hover is blocked, and so is the next tap.
+  Event { time: 800ms, state: :disabled, is_on: true },
+  Event { time: 1105ms, state: :pressed, is_on: true },
+  Event { time: 1130ms, state: :pressed, is_on: false },
 ]
 
 fn button_design() -> Design<State, Property> {
   hovered = Layer<State, Property> {
     state: :hovered,
+    blocked_by: [:disabled],
     sets: [(:width, :number(30.0)), (:fill, :color(colors.rgb(80, 140, 255)))],
+    enter: Timing(120ms, :ease_in_out),
+    leave: Timing(200ms),
+    hold: 0ms,
+  }
+
+  checked = Layer<State, Property> {
+    state: :checked,
+    sets: [(:fill, :color(colors.rgb(30, 150, 80)))],
+    enter: Timing(160ms),
+    leave: Timing(160ms),
+    hold: 0ms,
+  }
+
+  hovered_and_checked = Layer<State, Property> {
+    state: :hovered,
+    needs: [:checked],
+    blocked_by: [:disabled],
+    sets: [(:fill, :color(colors.rgb(70, 200, 120)))],
     enter: Timing(120ms, :ease_in_out),
     leave: Timing(200ms),
     hold: 0ms,
@@ -36,6 +58,7 @@ fn button_design() -> Design<State, Property> {
 
   pressed = Layer<State, Property> {
     state: :pressed,
+    blocked_by: [:disabled],
     sets: [(:width, :number(10.0)), (:fill, :color(colors.rgb(20, 60, 160)))],
     enter: Timing(50ms, :ease_out),
     leave: Timing(160ms, :linear),
@@ -52,7 +75,7 @@ fn button_design() -> Design<State, Property> {
 
   Design.new(
     [(:width, :number(20.0)), (:fill, :color(colors.rgb(40, 100, 220)))],
-    [hovered, pressed, disabled],
+    [hovered, checked, hovered_and_checked, pressed, disabled],
   )
 }
 
@@ -68,7 +91,7 @@ fn draw(frame: Frame<Property>, time: Duration) {
 fn main() {
   var button = Control.new(button_design(), 0ms)
   var wake: Duration? = none
-  for tick in 0..1s / refresh {
+  for tick in 0..1200ms / refresh {
     now = refresh * tick
     for event in events.filter(event => now - refresh < event.time <= now) {
       print_line(event.time, "{event.state} {if event.is_on { "on" } else { "off" }}")
