@@ -48,13 +48,64 @@ fn main() {
 
 demo/main.stet has a whole frame loop, which prints what it draws.
 
+## Layers that depend on several states
+A layer may list states that it `needs`, and states that it's `blocked_by`. Both lists are empty if
+they're left out. A state may have several layers, if their conditions differ.
+
+```stet
+import ui/layers { Control, Design, Layer, Timing }
+
+type State = hovered | checked | disabled
+type Property = shade
+
+fn main() {
+  design = Design<State, Property>.new(
+    [(:shade, :number(0.0))],
+    [
+      // A blocked layer: a disabled checkbox ignores the pointer.
+      Layer {
+        state: :hovered,
+        blocked_by: [:disabled],
+        sets: [(:shade, :number(10.0))],
+        enter: Timing(100ms),
+        leave: Timing(100ms),
+        hold: 0ms,
+      },
+      Layer {
+        state: :checked,
+        sets: [(:shade, :number(50.0))],
+        enter: Timing(200ms),
+        leave: Timing(200ms),
+        hold: 0ms,
+      },
+      // A combined layer. It comes after the two that it has to outrank.
+      Layer {
+        state: :hovered,
+        needs: [:checked],
+        blocked_by: [:disabled],
+        sets: [(:shade, :number(60.0))],
+        enter: Timing(40ms),
+        leave: Timing(80ms),
+        hold: 0ms,
+      },
+    ],
+  )
+
+  var checkbox = Control.new(design, 0ms, [:hovered, :checked])
+  Console.print("{checkbox.frame(0ms).number(:shade)}")  // This prints "60".
+
+  checkbox.set(:disabled, true, 100ms)
+  Console.print("{checkbox.frame(180ms).number(:shade)}")  // This prints "50".
+}
+```
+
 ## The calls
 | Call | What it does |
 |-|-|
-| `Design.new(base, layers)` | Checks a design, which any number of controls can share. It fails with a `DesignError` if something is declared twice, or a layer sets a property that has no base value of the same kind. |
+| `Design.new(base, layers)` | Checks a design, which any number of controls can share. It fails with a `DesignError` if a property is given twice in the base or in a layer, or a layer sets one that has no base value of the same kind. It also fails if a layer names a state twice, counting its own and both lists, or if two layers have the same own state and the same lists, in any order. |
 | `Timing(duration, easing)` | The easing is CSS's `:ease` (the default), `:linear`, `:ease_in`, `:ease_out` or `:ease_in_out`, or `:bezier(Curve { x1, y1, x2, y2 })` with each from 0 to 1, so nothing overshoots. A duration of `0ms` jumps. |
 | `Control.new(design, now, states)` | Makes a control that has already settled in these states, or by default in none. |
-| `control.set(state, is_on, now)` | Turns a state on or off. **Pass in all the changes that you have, and then draw a frame.** A state with no layer changes nothing. |
+| `control.set(state, is_on, now)` | Turns a state on or off. **Pass in all the changes that you have, and then draw a frame.** A state that no layer names changes nothing. |
 | `control.frame(now)` | Returns the `values`, and `next`, which is `:soon` (at the next refresh), `:at(time)` (when a hold ends) or `:settled` (not until a state changes). |
 | `frame.number(property)`, `frame.color(property)` | Reads one value. It panics if the design has no such property of that kind. |
 
@@ -65,9 +116,15 @@ A frame's work grows with the square of the number of properties. That suits a c
 so give each item of a long list a control of its own.
 
 ## How it decides
-- **Target.** Each property takes its value from the highest active state that sets it.
-- **Timing.** When a property passes from one state to another, the higher of the two gives the
-  timing: its `enter` if it's taking over, and its `leave` if it's letting go.
+- **Condition.** A layer's condition is met while its own state and all that it needs are on, and
+  none that blocks it is. It looks only at what's on and off, and never at a hold. It may name a
+  state that has no layer of its own.
+- **Target.** A layer is active while its condition is met or its hold lasts. Each property takes its
+  value from the highest active layer that sets it. That's the order of declaration alone, however
+  many states a layer names.
+- **Timing.** When a property passes from one layer to another, the higher of the two gives the
+  timing: its `enter` if it's taking over, and its `leave` if it's letting go, whichever state caused
+  that.
 - **Reversal.** A property that turns round to return to its previous target takes the same share of
   the timing as it has left of the way between its two targets. A quarter of the way takes a quarter
   of the time. One that keeps going the same way, or returns to an older target, takes all of it.
@@ -75,17 +132,21 @@ so give each item of a long list a control of its own.
   target that it gives up and the one that it returns to, or is at either. A color turns round if
   its red, green, blue and alpha all do, so one that leaves a target and comes straight back always
   does.
-- **Hold.** A state stays active for at least its layer's `hold` after it's turned on. Every layer
-  has to give one, or it doesn't compile. A state that has to be seen however brief it is, such as
-  pressed, wants a hold at least as long as its `enter`. One that should only show while it's true,
-  such as hovered, focused, dragged or disabled, wants `0ms`. With `0ms`, a state that comes and
-  goes between two frames may never be drawn.
+- **Hold.** If turning a layer's own state on leaves its condition met, the layer stays active for at
+  least its `hold`. Every layer has to give one, or it doesn't compile. A state that has to be seen
+  however brief it is, such as pressed, wants a hold at least as long as its `enter`. One that should
+  only show while it's true, such as hovered, focused, dragged or disabled, wants `0ms`. With `0ms`,
+  a state that comes and goes between two frames may never be drawn.
+- **Holds and conditions.** Nothing cuts a hold short, so a tap that disables its own button is still
+  seen in full, unless a higher layer covers it. A press that's blocked neither starts a hold nor
+  extends one. Nor does a layer that becomes active because some other state changed.
 - **Stalls.** A hold counts from the press, and doesn't wait for a frame. So an app that stalls for
   the hold and the leaving together never shows that press.
 - **Interruption.** A new transition starts from the value for the moment of the change, and not
   from the last frame's.
 - **One instant.** Changes at one instant count as one, unless a frame between them keeps them
-  apart.
+  apart. But whether a hold starts is judged by their order. So "pressed, then disabled" is held, and
+  "disabled, then pressed" isn't.
 - **Time.** A time that's earlier than one that the control has already been given counts as that
   later one, however much earlier it is. So **all of a control's times have to come from one
   clock.** If one is far ahead, whatever was moving finishes at once, and the control's time then
@@ -94,15 +155,21 @@ so give each item of a long list a control of its own.
 - **Colors** are mixed in sRGB and weighted by opacity, so a fade from transparent keeps its hue.
 
 ## What's proved
-- Once a frame says `:settled`, each property exactly equals the value from the highest state that's
-  on and sets it, or its base value. A new control is settled in the states that it's given.
+- Once a frame says `:settled`, each property exactly equals the value from the highest layer whose
+  condition is met and that sets it, or its base value. A new control is settled in the states that
+  it's given, with no holds.
 - A change of state, or the end of a hold, leaves each value where it is at that moment. The only
-  exception is a property which that very state sets, if it enters or leaves there in `0ms`.
+  exception is a property that's set by a layer whose condition or hold begins or ends just then, if
+  that layer enters or leaves there in `0ms`.
 - Each number, and each channel of a color, stays between where its transition started and its
   target.
 - A property's transition is left untouched for as long as its target stays the same.
-- A state counts toward the targets while it's on or its hold lasts, and no longer.
-- A transition gets its timing from the higher of the two states, and never takes longer than that.
+- A layer counts toward the targets while its condition is met or its hold lasts, and no longer.
+- A layer's hold starts just when its own state is turned on and that leaves its condition met.
+  Nothing else extends it, and nothing cuts it short.
+- While every layer that names a state is blocked by another, that state can come and go any number
+  of times, and each frame is as if it never had, including when it asks for the next.
+- A transition gets its timing from the higher of the two layers, and never takes longer than that.
   It keeps the easing, and is only shortened if it turns round to return to its previous target, or
   is already at the new one.
 - A value that keeps going the same way is never hurried. If a number, or any channel of a color, is
@@ -136,8 +203,9 @@ tests:
 
 Generated designs and changes are compared with a model that moves a millisecond at a time, and
 checks every value and `next` at each one (tests/model.tests). It has numbers, opaque and
-translucent colors, every kind of easing, holds, `0ms` timings and starting states. Curves are also
-checked by themselves, with any control points, and reversals with any numbers and colors.
+translucent colors, every kind of easing, holds, `0ms` timings, starting states, conditions and
+several layers for one state. Curves are also checked by themselves, with any control points, and
+reversals with any numbers and colors.
 
 ## What's checked at run time
 Numbers that aren't finite, negative timings and holds, and curves outside 0 to 1 are ruled out by
