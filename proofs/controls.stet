@@ -95,10 +95,6 @@ internal proof fn arrive_together(
     every position in 0..after.tracks.size {
       identical(after.track_before(position, time), before.track_before(position, time))
     }
-  } by {
-    prove every position in 0..after.tracks.size {
-      identical(after.track_at(position, time - 1us), before.track_at(position, time - 1us))
-    }
   }
 }
 
