@@ -130,10 +130,16 @@ internal fn Layer.is_met(self, states_on: [State]) -> Bool {
 
 // Whether this state has any part in the layer's condition.
 internal fn Layer.names(self, state: State) -> Bool {
+  claim result == @named().has(state)
+
   @state == state or @needs.has(state) or @blocked_by.has(state)
 }
 
-internal fn Design.names(self, state: State) -> Bool { @layers.any(layer => layer.names(state)) }
+internal fn Design.names(self, state: State) -> Bool {
+  claim result == any layer in @layers { layer.named().has(state) }
+
+  @layers.any(layer => layer.names(state))
+}
 
 pub fn value_in<Property: Key + Copy + Owned>(
   settings: [(Property, Value)],
@@ -200,8 +206,10 @@ spec fn is_sound<State: Key + Copy + Owned, Property: Key + Copy + Owned>(
     }
 }
 
+internal spec fn Layer.named(self) -> [State] { [@state] + @needs + @blocked_by }
+
 spec fn Layer.names_each_once(self) -> Bool {
-  named = [@state] + @needs + @blocked_by
+  named = @named()
   every i in 0..named.size {
     every j in 0..i { named[i] != named[j] }
   }
