@@ -5,13 +5,13 @@
   priority is the order of declaration alone, and today priority wins. So if a box is checked while
   it's still pressed, a higher layer for pressed and checked covers the held one until the release.
   An app that checks its box at the release, or later, never sees that.
-- Should a blocked press count in other layers' conditions? It's never to show, but a condition looks
-  only at what's on and off, and today it counts. So a focus ring that's blocked by pressed alone
-  goes out while a disabled button is pressed.
+- Should a blocked press count in other layers' conditions? It's never to show, but a condition
+  looks only at what's on and off, and today it counts. So a focus ring that's blocked by pressed
+  alone goes out while a disabled button is pressed.
 
 ## What must always hold
-1. Once settled, each property exactly equals the value from the highest layer whose condition is met
-   and that sets it, or its base value.
+1. Once settled, each property exactly equals the value from the highest layer whose condition is
+   met and that sets it, or its base value.
 2. An interrupted transition continues from the value on screen. Only a timing of 0ms jumps, and
    only for the properties that it applies to.
 3. A property whose target didn't change is never restarted.
@@ -32,7 +32,8 @@
   that repeats doesn't extend a hold, or start one after a block is lifted.
 - A new press during a hold starts the hold again, even at the instant of the release, if it meets
   the layer's condition. The states that a control starts in aren't held.
-- A hold that's keeping a layer active asks for a frame when it ends, even if a higher layer hides it.
+- A hold that's keeping a layer active asks for a frame when it ends, even if a higher layer hides
+  it.
 - A property that's already at its new target stops there.
 - Turning round is judged by where a value lies, and not by how it last moved. So if a frame keeps
   apart a state's coming and going at one instant, a value between the two targets has turned round.

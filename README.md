@@ -119,12 +119,12 @@ so give each item of a long list a control of its own.
 - **Condition.** A layer's condition is met while its own state and all that it needs are on, and
   none that blocks it is. It looks only at what's on and off, and never at a hold. It may name a
   state that has no layer of its own.
-- **Target.** A layer is active while its condition is met or its hold lasts. Each property takes its
-  value from the highest active layer that sets it. That's the order of declaration alone, however
-  many states a layer names.
+- **Target.** A layer is active while its condition is met or its hold lasts. Each property takes
+  its value from the highest active layer that sets it. That's the order of declaration alone,
+  however many states a layer names.
 - **Timing.** When a property passes from one layer to another, the higher of the two gives the
-  timing: its `enter` if it's taking over, and its `leave` if it's letting go, whichever state caused
-  that.
+  timing: its `enter` if it's taking over, and its `leave` if it's letting go, whichever state
+  caused that.
 - **Reversal.** A property that turns round to return to its previous target takes the same share of
   the timing as it has left of the way between its two targets. A quarter of the way takes a quarter
   of the time. One that keeps going the same way, or returns to an older target, takes all of it.
@@ -132,21 +132,21 @@ so give each item of a long list a control of its own.
   target that it gives up and the one that it returns to, or is at either. A color turns round if
   its red, green, blue and alpha all do, so one that leaves a target and comes straight back always
   does.
-- **Hold.** If turning a layer's own state on leaves its condition met, the layer stays active for at
-  least its `hold`. Every layer has to give one, or it doesn't compile. A state that has to be seen
-  however brief it is, such as pressed, wants a hold at least as long as its `enter`. One that should
-  only show while it's true, such as hovered, focused, dragged or disabled, wants `0ms`. With `0ms`,
-  a state that comes and goes between two frames may never be drawn.
-- **Holds and conditions.** Nothing cuts a hold short, so a tap that disables its own button is still
-  seen in full, unless a higher layer covers it. A press that's blocked neither starts a hold nor
-  extends one. Nor does a layer that becomes active because some other state changed.
+- **Hold.** If turning a layer's own state on leaves its condition met, the layer stays active for
+  at least its `hold`. Every layer has to give one, or it doesn't compile. A state that has to be
+  seen however brief it is, such as pressed, wants a hold at least as long as its `enter`. One that
+  should only show while it's true, such as hovered, focused, dragged or disabled, wants `0ms`. With
+  `0ms`, a state that comes and goes between two frames may never be drawn.
+- **Holds and conditions.** Nothing cuts a hold short, so a tap that disables its own button is
+  still seen in full, unless a higher layer covers it. A press that's blocked neither starts a hold
+  nor extends one. Nor does a layer that becomes active because some other state changed.
 - **Stalls.** A hold counts from the press, and doesn't wait for a frame. So an app that stalls for
   the hold and the leaving together never shows that press.
 - **Interruption.** A new transition starts from the value for the moment of the change, and not
   from the last frame's.
 - **One instant.** Changes at one instant count as one, unless a frame between them keeps them
-  apart. But whether a hold starts is judged by their order. So "pressed, then disabled" is held, and
-  "disabled, then pressed" isn't.
+  apart. But whether a hold starts is judged by their order. So "pressed, then disabled" is held,
+  and "disabled, then pressed" isn't.
 - **Time.** A time that's earlier than one that the control has already been given counts as that
   later one, however much earlier it is. So **all of a control's times have to come from one
   clock.** If one is far ahead, whatever was moving finishes at once, and the control's time then
