@@ -1,13 +1,11 @@
 # Notes
 
 ## Open questions
-- Should a hold keep out a higher layer? A tap is to be seen "in the look that it began with", but
-  priority is the order of declaration alone, and today priority wins. So if a box is checked while
-  it's still pressed, a higher layer for pressed and checked covers the held one until the release.
-  An app that checks its box at the release, or later, never sees that.
-- Should a blocked press count in other layers' conditions? It's never to show, but a condition
-  looks only at what's on and off, and today it counts. So a focus ring that's blocked by pressed
-  alone goes out while a disabled button is pressed.
+- Should a wait drop a press that has a hold? The ticket drops a wait whose condition ends sooner,
+  and doesn't mention holds, but rule 4 says that however brief a press is, it's held. They clash
+  only if a layer has both a wait and a hold, and a press ends during the wait. Today rule 4 wins:
+  the layer shows from that moment, for its whole hold. That suits a tap, but it means that a
+  spinner needs a hold of 0ms, and can't use one to stay up for a minimum time.
 
 ## What must always hold
 1. Once settled, each property exactly equals the value from the highest layer whose condition is
@@ -24,12 +22,29 @@
 7. A value stays between where its transition started and its target.
 8. The frame rate never alters an animation, if each change is passed in before any frame for its
    time or later.
-9. A layer only counts while its condition is met, or during a hold that began when it was met.
-10. A press that comes and goes while it's blocked never shows, and asks for no frame.
+9. A layer only counts while its condition is met and its wait is over, or during a hold that began
+   when it was met, up to the instant that it ended.
+10. A press that comes and goes while every layer that names it is blocked never shows, and asks for
+    no frame.
+11. A control is never settled while a layer is waiting.
+12. One layer's waiting never delays or restarts what another layer is doing.
+13. A design with no waits compiles, gives the values and asks for the frames that it would if there
+    were no such thing as a wait.
 
 ## Other rules
+- A higher layer covers a held one. So if a box is checked while it's still pressed, a higher layer
+  for pressed and checked shows until the release.
+- A blocked state counts in other layers' conditions. So a focus ring that's blocked by pressed
+  alone goes out while a disabled button is pressed.
+- A layer becomes active once its condition has been met for its whole wait without a break. A break
+  drops the wait, even while the layer is fading out. Leaving and starting states don't wait.
+- Off and on again at one instant is no break, unless a frame is drawn between the two.
+- A waiting layer asks for a frame when its wait ends, even if a higher layer would hide it.
+- A press that has to wait starts its hold when the wait ends or is dropped.
+- A layer whose condition returns during its hold waits again, while the hold runs on. If the hold
+  ends first, the layer leaves until the wait is over.
 - Turning on a state that's already on, or off one that's already off, changes nothing. So a key
-  that repeats doesn't extend a hold, or start one after a block is lifted.
+  that repeats doesn't extend a hold or a wait, or start a hold after a block is lifted.
 - A new press during a hold starts the hold again, even at the instant of the release, if it meets
   the layer's condition. The states that a control starts in aren't held.
 - A hold that's keeping a layer active asks for a frame when it ends, even if a higher layer hides
