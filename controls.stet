@@ -7,14 +7,26 @@ import ./designs { Design }
 import ./transitions { Transition }
 import ./values { Value }
 
-// Whether a layer's condition is met, and when its latest hold ends.
-type Presence { is_met: Bool, held_until: Duration }
+// Whether a layer's condition is met, and when its latest wait and its latest hold end.
+type Presence { is_met: Bool, waits_until: Duration, held_until: Duration }
 
-fn Presence.is_active(self, now: Duration) -> Bool { @is_met or now < @held_until }
+fn Presence.is_waiting(self, now: Duration) -> Bool { @is_met and now < @waits_until }
 
-// Returns when a layer that's only being held will let go.
-fn Presence.release(self, now: Duration) -> Duration? {
-  if not @is_met and now < @held_until { @held_until } else { none }
+fn Presence.is_held(self, now: Duration) -> Bool { now < @held_until }
+
+fn Presence.is_active(self, now: Duration) -> Bool {
+  (@is_met and @waits_until <= now) or @is_held(now)
+}
+
+// Returns when a wait will end, or a layer that's only being held will let go, whichever is first.
+fn Presence.deadline(self, now: Duration) -> Duration? {
+  if @is_waiting(now) {
+    if @is_held(now) { min(@held_until, @waits_until) } else { @waits_until }
+  } else if not @is_met and @is_held(now) {
+    @held_until
+  } else {
+    none
+  }
 }
 
 // `layer` is the one that the target came from, whose timing may be needed when it leaves.
@@ -26,7 +38,11 @@ pub type Control<State: Key + Copy + Owned, Property: Key + Copy + Owned> {
   internal readonly states_on: List<State>,  // Just those that some layer names.
   presences: List<Presence>,                 // One for each layer.
   tracks: List<Track>,                       // One for each property.
+
+  // For each layer, whether its condition has ended since the targets were last picked.
+  just_ended: List<Bool>,
 }
+  claim @just_ended.size == @design.layers.size
   claim @presences.size == @design.layers.size and @tracks.size == @design.base.size
   claim every position, track in @tracks {
     track.suits(@design, position) and track.transition.started <= @now
@@ -39,7 +55,7 @@ pub type Control<State: Key + Copy + Owned, Property: Key + Copy + Owned> {
 // When the control next has to be drawn, if no state changes first.
 pub type NextFrame =
   | soon          // Something is moving, so at the display's next refresh.
-  | at(Duration)  // Nothing moves until this time, when a hold ends.
+  | at(Duration)  // Nothing moves until this time, when a wait or a hold ends.
   | settled       // Never.
 
 pub data Frame<Property: Key + Copy + Owned> { values: List<(Property, Value)>, next: NextFrame }
@@ -67,8 +83,9 @@ pub fn Control.new(
     Track { layer: winner.layer, transition: Transition.at_rest(winner.value, now) }
   })
 
-  presences = active.map(is_met => Presence { is_met, held_until: now })
-  Control { design, now, states_on, presences, tracks }
+  presences = active.map(is_met => Presence { is_met, waits_until: now, held_until: now })
+  just_ended = List.filled(presences.size, false)
+  Control { design, now, states_on, presences, tracks, just_ended }
 }
 
 // Turns a state on or off. A state that no layer names changes nothing.
@@ -125,8 +142,18 @@ pub fn Control.set(edit self, state: State, is_on: Bool, now: Duration) {
     if not layer.names(state) { continue }
 
     edit presence = @presences[index]
-    presence.is_met = layer.is_met(@states_on)
-    if presence.is_met and layer.state == state { presence.held_until = @now + layer.hold }
+    is_met = layer.is_met(@states_on)
+    if is_met == presence.is_met { continue }
+
+    presence.is_met = is_met
+    if not is_met {
+      @just_ended[index] = true
+      continue
+    }
+
+    // A condition that ends and returns at one instant has had no break.
+    if not @just_ended[index] { presence.waits_until = @now + layer.wait }
+    if layer.state == state { presence.held_until = @now + layer.hold }
   }
 }
 
@@ -202,10 +229,10 @@ fn Control.advance(edit self, now: Duration) {
     decreases now.micros() - @now.micros()
     invariant (old @now) <= @now and @has_arrived_from(old self)
 
-    // Stopping at each release starts its transitions on time, however late the frame is.
+    // Stopping at each deadline starts its transitions on time, however late the frame is.
     spec from = @now
     @retarget()
-    @now = min(@next_release() else now, now)
+    @now = min(@next_deadline() else now, now)
 
     prove every position in 0..@tracks.size {
       identical((old self).track_before(position, @now), (old self).track_at(position, from))
@@ -223,6 +250,7 @@ fn Control.retarget(edit self) {
     identical(track, (old self).steered(position, (old @tracks)[position], @now))
   }
 
+  @just_ended.fill(false)
   active = @presences.map(presence => presence.is_active(@now))
   for position, edit track in @tracks {
     winner = @design.winner(position, active)
@@ -231,13 +259,13 @@ fn Control.retarget(edit self) {
   }
 }
 
-fn Control.next_release(self) -> Duration? {
-  @presences.filter_map(presence => presence.release(@now)).min()
+fn Control.next_deadline(self) -> Duration? {
+  @presences.filter_map(presence => presence.deadline(@now)).min()
 }
 
 fn Control.next_frame(self) -> NextFrame {
   if @tracks.any(track => not track.transition.is_over(@now)) { return :soon }
-  if @next_release() is some(release) { :at(release) } else { :settled }
+  if @next_deadline() is some(deadline) { :at(deadline) } else { :settled }
 }
 
 // Returns the value of a property that the design declares as a number.

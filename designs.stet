@@ -10,6 +10,8 @@ import ./values { Value }
 // If turning its own state on meets the condition, the layer stays active for at least `hold`,
 // whatever changes next. That has no default, since a press whose hold was forgotten would lose its
 // brief taps. Give `0ms` to a layer that should let go at once.
+//
+// The layer becomes active once its condition has been met for `wait` without a break.
 pub data Layer<State: Key + Copy + Owned, Property: Key + Copy + Owned> {
   state: State,
   needs: List<State> = [],
@@ -18,6 +20,7 @@ pub data Layer<State: Key + Copy + Owned, Property: Key + Copy + Owned> {
   enter: Timing,
   leave: Timing,
   hold: Length,
+  wait: Length = 0ms,
 }
 
 // The lists are frozen, so that any number of controls can share them.

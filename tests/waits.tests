@@ -1,0 +1,167 @@
+// Layers that wait before they show.
+
+import layers { Control, Design, Layer, Length, NextFrame, Timing }
+
+type State = hovered | focused | loading | disabled
+type Property = shade | tip | spinner
+type Button = Control<State, Property>
+
+fn layer(state: State, sets: [(Property, F64)], leave: Length) -> Layer<State, Property> {
+  Layer {
+    state,
+    sets: sets.map(((property, number)) => (property, :number(number))),
+    enter: Timing(100ms, :linear),
+    leave: Timing(leave, :linear),
+    hold: 0ms,
+  }
+}
+
+fn loading_layer() -> Layer<State, Property> {
+  Layer {
+    ..layer(:loading, [(:spinner, 100.0), (:shade, 60.0)], 200ms),
+    blocked_by: [:disabled],
+    wait: 300ms,
+  }
+}
+
+fn button_of(declared: [Layer<State, Property>], states: [State] = []) -> Button {
+  design = Design<State, Property>.new(
+    [(:shade, :number(100.0)), (:tip, :number(0.0)), (:spinner, :number(0.0))],
+    declared,
+  )
+
+  Control.new(design, 0ms, states)
+}
+
+fn save_button(states: [State] = []) -> Button {
+  hovered = layer(:hovered, [(:shade, 120.0)], 100ms)
+  focused = Layer { ..layer(:focused, [(:tip, 100.0)], 100ms), wait: 500ms }
+  button_of([hovered, focused, loading_layer()], states)
+}
+
+fn expect_frame(
+  edit button: Button,
+  time: Duration,
+  property: Property,
+  value: F64,
+  next: NextFrame,
+) {
+  frame = button.frame(time)
+  expect frame.next == next
+  expect frame.number(property).is_near(value, if next == :soon { 1e-9 } else { 0.0 })
+}
+
+test "a layer enters when its wait ends, however late the first frame is" {
+  var button = save_button()
+  button.set(:loading, true, 0ms)
+  if each(false, true) {
+    for time in [0ms, 299ms] { expect_frame(edit button, time, :spinner, 0.0, :at(300ms)) }
+  }
+
+  expect_frame(edit button, 350ms, :spinner, 50.0, :soon)
+  expect_frame(edit button, 350ms, :shade, 80.0, :soon)
+  expect_frame(edit button, 400ms, :spinner, 100.0, :settled)
+  expect_frame(edit button, 400ms, :shade, 60.0, :settled)
+}
+
+test "a condition that doesn't outlast the wait is never seen" {
+  ended = each(80ms, 300ms)
+  var button = save_button()
+  at_rest = button.frame(0ms)
+  button.set(:loading, true, 0ms)
+  button.set(:loading, false, ended)
+  expect button.frame(ended) == at_rest and at_rest.next == :settled
+}
+
+test "a wait starts afresh after a break" {
+  var button = save_button()
+  button.set(:loading, true, 0ms)
+  button.set(:loading, false, 200ms)
+  button.set(:loading, true, 250ms)
+  expect_frame(edit button, 250ms, :spinner, 0.0, :at(550ms))
+  expect_frame(edit button, 600ms, :spinner, 50.0, :soon)
+}
+
+test "off and on again at one instant is no break, whichever state does it" {
+  (state, is_on) = each((State.loading, false), (State.disabled, true))
+  time = each(0ms, 200ms, 300ms, 320ms)
+  var button = save_button()
+  button.set(:loading, true, 0ms)
+  button.set(state, is_on, time)
+  button.set(state, not is_on, time)
+  expect_frame(edit button, 350ms, :spinner, 50.0, :soon)
+}
+
+test "a frame between off and on at one instant makes it a break" {
+  var button = save_button()
+  button.set(:loading, true, 0ms)
+  button.set(:loading, false, 200ms)
+  expect_frame(edit button, 200ms, :spinner, 0.0, :settled)
+  button.set(:loading, true, 200ms)
+  expect_frame(edit button, 350ms, :spinner, 0.0, :at(500ms))
+}
+
+test "turning on a state that's already on doesn't extend its wait" {
+  var button = save_button()
+  for time in [0ms, 200ms] { button.set(:loading, true, time) }
+  expect_frame(edit button, 200ms, :spinner, 0.0, :at(300ms))
+}
+
+test "a lower layer carries on while a higher one waits" {
+  var button = save_button()
+  button.set(:loading, true, 0ms)
+  button.set(:hovered, true, 250ms)
+  expect_frame(edit button, 275ms, :shade, 105.0, :soon)
+  expect_frame(edit button, 300ms, :shade, 110.0, :soon)
+  expect_frame(edit button, 350ms, :shade, 85.0, :soon)
+  expect_frame(edit button, 400ms, :shade, 60.0, :settled)
+}
+
+test "leaving doesn't wait, and a layer that returns while it's fading out waits again" {
+  returns = each(false, true)
+  var button = save_button()
+  button.set(:loading, true, 0ms)
+  button.set(:loading, false, 350ms)
+  if returns { button.set(:loading, true, 400ms) }
+  expect_frame(edit button, 400ms, :spinner, 25.0, :soon)
+  expect_frame(edit button, 450ms, :spinner, 0.0, if returns { :at(700ms) } else { :settled })
+}
+
+test "starting states don't wait, but a layer does when its block is lifted" {
+  var button = save_button([:loading])
+  expect_frame(edit button, 0ms, :spinner, 100.0, :settled)
+
+  button.set(:disabled, true, 0ms)
+  expect_frame(edit button, 100ms, :spinner, 50.0, :soon)
+  expect_frame(edit button, 200ms, :spinner, 0.0, :settled)
+
+  button.set(:disabled, false, 500ms)
+  expect_frame(edit button, 500ms, :spinner, 0.0, :at(800ms))
+  expect_frame(edit button, 850ms, :spinner, 50.0, :soon)
+}
+
+test "each layer has its own wait" {
+  var button = save_button()
+  button.set(:focused, true, 0ms)
+  button.set(:loading, true, 50ms)
+  expect button.frame(50ms).next == :at(350ms)
+  expect_frame(edit button, 450ms, :spinner, 100.0, :at(500ms))
+  expect_frame(edit button, 450ms, :tip, 0.0, :at(500ms))
+  expect_frame(edit button, 550ms, :tip, 50.0, :soon)
+  expect_frame(edit button, 600ms, :tip, 100.0, :settled)
+}
+
+test "a waiting layer asks for a frame even if a higher layer would hide it" {
+  cover = layer(:hovered, [(:spinner, 7.0), (:shade, 7.0)], 100ms)
+  var button = button_of([loading_layer(), cover], [:hovered])
+  button.set(:loading, true, 0ms)
+  expect_frame(edit button, 0ms, :spinner, 7.0, :at(300ms))
+  expect_frame(edit button, 300ms, :spinner, 7.0, :settled)
+}
+
+test "a wait that starts with a late event counts from the control's own time" {
+  var button = save_button()
+  _ = button.frame(100ms)
+  button.set(:loading, true, 40ms)
+  expect button.frame(100ms).next == :at(400ms)
+}
