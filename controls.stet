@@ -4,15 +4,25 @@ part proofs/controls
 
 import colors { Color }
 import ./designs { Design }
+import ./timings { Length }
 import ./transitions { Transition }
 import ./values { Value }
 
 // Whether a layer's condition is met, and when its latest wait and its latest hold end.
-type Presence { is_met: Bool, waits_until: Duration, held_until: Duration }
+type Presence {
+  is_met: Bool,
+  waits_until: Duration,
+  held_until: Duration,
+
+  // The latest press had to wait. Its hold only comes into play once the condition ends.
+  defers_hold: Bool = false,
+}
 
 fn Presence.is_waiting(self, now: Duration) -> Bool { @is_met and now < @waits_until }
 
-fn Presence.is_held(self, now: Duration) -> Bool { now < @held_until }
+fn Presence.is_held(self, now: Duration) -> Bool {
+  now < @held_until and not (@is_met and @defers_hold)
+}
 
 fn Presence.is_active(self, now: Duration) -> Bool {
   (@is_met and @waits_until <= now) or @is_held(now)
@@ -27,6 +37,18 @@ fn Presence.deadline(self, now: Duration) -> Duration? {
   } else {
     none
   }
+}
+
+// Starts the hold for a press that has met the condition, unless the layer has yet to show.
+fn Presence.press(edit self, hold: Length, now: Duration) {
+  @defers_hold = not @is_active(now)
+  if not @defers_hold { @held_until = now + hold }
+}
+
+// A deferred hold counts from the end of the wait, or from now if that's being dropped.
+fn Presence.end_condition(edit self, hold: Length, now: Duration) {
+  @is_met = false
+  if @defers_hold { @held_until = min(now, @waits_until) + hold }
 }
 
 // `layer` is the one that the target came from, whose timing may be needed when it leaves.
@@ -142,18 +164,22 @@ pub fn Control.set(edit self, state: State, is_on: Bool, now: Duration) {
     if not layer.names(state) { continue }
 
     edit presence = @presences[index]
-    is_met = layer.is_met(@states_on)
-    if is_met == presence.is_met { continue }
+    if layer.is_met(@states_on) == presence.is_met { continue }
 
-    presence.is_met = is_met
-    if not is_met {
+    if presence.is_met {
+      presence.end_condition(layer.hold, @now)
       @just_ended[index] = true
       continue
     }
 
     // A condition that ends and returns at one instant has had no break.
-    if not @just_ended[index] { presence.waits_until = @now + layer.wait }
-    if layer.state == state { presence.held_until = @now + layer.hold }
+    presence.is_met = true
+    if not @just_ended[index] {
+      presence.waits_until = @now + layer.wait
+      presence.defers_hold = false
+    }
+
+    if layer.state == state { presence.press(layer.hold, @now) }
   }
 }
 

@@ -11,7 +11,9 @@ import ./values { Value }
 // whatever changes next. That has no default, since a press whose hold was forgotten would lose its
 // brief taps. Give `0ms` to a layer that should let go at once.
 //
-// The layer becomes active once its condition has been met for `wait` without a break.
+// The layer becomes active once its condition has been met for `wait` without a break. A press
+// that has to wait starts its hold when the wait ends or is dropped, so a brief one is still seen.
+// A layer that should skip brief states, such as a spinner, wants a hold of `0ms`.
 pub data Layer<State: Key + Copy + Owned, Property: Key + Copy + Owned> {
   state: State,
   needs: List<State> = [],

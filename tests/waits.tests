@@ -165,3 +165,71 @@ test "a wait that starts with a late event counts from the control's own time" {
   button.set(:loading, true, 40ms)
   expect button.frame(100ms).next == :at(400ms)
 }
+
+// Loading goes on at 0ms, and has to wait until 300ms.
+fn pressed_with_hold(hold: Length) -> Button {
+  var button = button_of([Layer { ..loading_layer(), hold }])
+  button.set(:loading, true, 0ms)
+  button
+}
+
+test "a press that outlasts its wait is held from the end of the wait" {
+  var button = pressed_with_hold(500ms)
+  expect_frame(edit button, 100ms, :spinner, 0.0, :at(300ms))
+  button.set(:loading, false, 310ms)
+  expect_frame(edit button, 400ms, :spinner, 100.0, :at(800ms))
+  expect_frame(edit button, 1s, :spinner, 0.0, :settled)
+}
+
+test "a press that outlasts its wait and its hold leaves at once" {
+  var button = pressed_with_hold(500ms)
+  expect_frame(edit button, 400ms, :spinner, 100.0, :settled)
+  button.set(:loading, false, 900ms)
+  expect_frame(edit button, 1s, :spinner, 50.0, :soon)
+}
+
+test "a press that ends during its wait is still held, from that moment" {
+  (state, is_on) = each((State.loading, false), (State.disabled, true))
+  ended = each(0ms, 80ms, 300ms)
+  var button = pressed_with_hold(150ms)
+  button.set(state, is_on, ended)
+  expect_frame(edit button, ended + 50ms, :spinner, 50.0, :soon)
+  expect_frame(edit button, ended + 100ms, :spinner, 100.0, :at(ended + 150ms))
+  expect_frame(edit button, ended + 350ms, :spinner, 0.0, :settled)
+}
+
+test "off and on again at one instant doesn't bring a hold forward, or lose it" {
+  (state, is_on) = each((State.loading, false), (State.disabled, true))
+  time = each(0ms, 200ms)
+  var button = pressed_with_hold(500ms)
+  button.set(state, is_on, time)
+  button.set(state, not is_on, time)
+  expect_frame(edit button, 250ms, :spinner, 0.0, :at(300ms))
+  button.set(:loading, false, 310ms)
+  expect_frame(edit button, 400ms, :spinner, 100.0, :at(800ms))
+}
+
+test "a wait that began when a block was lifted has no hold" {
+  ended = each(80ms, 400ms)
+  var button = button_of([Layer { ..loading_layer(), hold: 500ms }], [:loading, :disabled])
+  button.set(:disabled, false, 0ms)
+  button.set(:loading, false, ended)
+  expect_frame(edit button, if ended < 300ms { ended } else { 600ms }, :spinner, 0.0, :settled)
+}
+
+test "a new press during a hold starts the hold again, and waits meanwhile" {
+  var button = pressed_with_hold(150ms)
+  button.set(:loading, false, 0ms)
+  button.set(:loading, true, 100ms)
+  expect_frame(edit button, 100ms, :spinner, 100.0, :at(250ms))
+  expect_frame(edit button, 400ms, :spinner, 25.0, :soon)
+  expect_frame(edit button, 475ms, :spinner, 100.0, :settled)
+}
+
+test "a control isn't settled during a wait that a hold covers" {
+  var button = pressed_with_hold(500ms)
+  button.set(:loading, false, 0ms)
+  button.set(:loading, true, 100ms)
+  expect_frame(edit button, 100ms, :spinner, 100.0, :at(400ms))
+  expect_frame(edit button, 400ms, :spinner, 100.0, :settled)
+}
