@@ -1,5 +1,6 @@
 // Compares controls of generated designs with a model that moves one millisecond at a time.
 
+import arrays
 import colors
 import layers { Control, Curve, Design, Easing, Frame, Layer, NextFrame, Timing, Value }
 
@@ -20,9 +21,10 @@ table Shape   | easing: Easing | x1: F64 | y1: F64 | x2: F64 | y2: F64 {
 
 const custom_easing = Easing.bezier(Curve { x1: 0.4, y1: 0.1, x2: 0.2, y2: 0.9 })
 
-// A level is 10ms of a timing or a hold, or else picks a value from a property's row in `palette`.
+// A level is 10ms of a timing, a hold or a wait, or else picks a value from a property's row in
+// `palette`.
 type Pace { length: Level, shape: Shape }
-type Plan { sets: [Level?; 4], enter: Pace, leave: Pace, hold: Level, starts_on: Bool }
+type Plan { sets: [Level?; 4], enter: Pace, leave: Pace, hold: Level, wait: Level, starts_on: Bool }
 type Step { wait: Wait, state: Index, is_on: Bool, draws: Bool }
 
 // A layer's own state, and the part that each state has in its condition. Its own state's is
@@ -80,6 +82,7 @@ fn design_of(plans: [Plan; 3], conditions: [Condition; 3]) -> Design<Int, Int> {
       enter: Timing(plan.enter.length * 10ms, plan.enter.shape.easing),
       leave: Timing(plan.leave.length * 10ms, plan.leave.shape.easing),
       hold: plan.hold * 10ms,
+      wait: plan.wait * 10ms,
     }
 
     for property, setting in plan.sets {
@@ -175,18 +178,24 @@ fn Mover.expect_shown(self, shown: Channels) {
   }
 }
 
-// `is_on` has an item for each state, and `hold_left` has one for each layer.
+// `is_on` has an item for each state, and the arrays have one for each layer.
 type Model {
   plans: [Plan; 3],
   conditions: [Condition; 3],
   now: Duration = 0ms,
   is_on: List<Bool>,
+  met_for: [Int; 3] = [0; 3],
   hold_left: [Int; 3] = [0; 3],
+  is_owed_hold: [Bool; 3] = [false; 3],
   movers: List<Mover> = [],
 }
 
 fn Model.new(plans: [Plan; 3], conditions: [Condition; 3]) -> Model {
   var model = Model { plans, conditions, is_on: plans.map(plan => plan.starts_on) }
+  for layer, plan in plans {
+    if model.is_met(layer) { model.met_for[layer] = plan.wait * 10 }
+  }
+
   for property in 0..palette.size {
     (owner, target) = model.winner(property)
     model.movers.push(Mover { owner, start: target, target, came_from: target })
@@ -208,20 +217,41 @@ fn Model.is_met(self, layer: Int) -> Bool {
   true
 }
 
+fn Model.wait_left(self, layer: Int) -> Int {
+  if @is_met(layer) { max(@plans[layer].wait * 10 - @met_for[layer], 0) } else { 0 }
+}
+
+fn Model.is_active(self, layer: Int) -> Bool {
+  (@is_met(layer) and @wait_left(layer) == 0) or @hold_left[layer] > 0
+}
+
+fn Model.start_hold(edit self, layer: Int) {
+  @hold_left[layer] = @plans[layer].hold * 10
+  @is_owed_hold[layer] = false
+}
+
 fn Model.set(edit self, state: Index, is_on: Bool) {
   is_press = is_on and not @is_on[state]
   @is_on[state] = is_on
   for layer in 0..3 {
     if is_press and @conditions[layer].state == state and @is_met(layer) {
-      @hold_left[layer] = @plans[layer].hold * 10
+      if @is_active(layer) { @start_hold(layer) } else { @is_owed_hold[layer] = true }
     }
+  }
+}
+
+// The changes so far at this instant count as one, so only what they've left is looked at.
+fn Model.close_instant(edit self) {
+  for layer in 0..3 {
+    if not @is_met(layer) { @met_for[layer] = 0 }
+    if @is_owed_hold[layer] and @wait_left(layer) == 0 { @start_hold(layer) }
   }
 }
 
 fn Model.winner(self, property: Int) -> (Int, Channels) {
   var owner = -1, chosen = 0
   for layer, plan in @plans {
-    if (@is_met(layer) or @hold_left[layer] > 0) and plan.sets[property] is some(level) {
+    if @is_active(layer) and plan.sets[property] is some(level) {
       owner = layer
       chosen = level
     }
@@ -266,7 +296,8 @@ fn Model.next(self) -> NextFrame {
 
   for wait in 1..=30 {
     for layer, left in @hold_left {
-      if left == wait and not @is_met(layer) { return :at(@now + wait * 1ms) }
+      lets_go = left == wait and (not @is_met(layer) or @wait_left(layer) > wait)
+      if lets_go or @wait_left(layer) == wait { return :at(@now + wait * 1ms) }
     }
   }
 
@@ -274,6 +305,7 @@ fn Model.next(self) -> NextFrame {
 }
 
 fn Model.compare(edit self, edit control: Control<Int, Int>) {
+  @close_instant()
   frame = control.frame(@now)
   for property in 0..palette.size {
     shown = channels_in(frame, property)
@@ -290,6 +322,10 @@ fn Model.tick(edit self, control: Control<Int, Int>) {
   @compare(edit drawn)
 
   @now += 1ms
+  for layer in 0..3 {
+    if @is_met(layer) { @met_for[layer] += 1 }
+  }
+
   for edit left in @hold_left { left = max(left - 1, 0) }
   for edit mover in @movers { mover.elapsed += 1000.0 }
 }
@@ -305,13 +341,18 @@ fn compare_with_model(plans: [Plan; 3], conditions: [Condition; 3], steps: [Step
     if step.draws { model.compare(edit control) }
   }
 
-  // This is as long as the longest hold and the longest transition together.
+  // This is as long as the longest hold or wait and the longest transition together.
   for _ in 0..60 {
     model.tick(control)
     model.compare(edit control)
   }
 
   expect control.frame(model.now).next == :settled
+}
+
+// Few generated designs would have no waits at all, so each one is tried that way too.
+fn with_or_without_waits(plans: [Plan; 3]) -> [Plan; 3] {
+  if each(true, false) { plans } else { arrays.map(plans, plan => Plan { ..plan, wait: 0 }) }
 }
 
 test "a control agrees with the model" (plans: [Plan; 3], steps: List<Step>) {
@@ -321,7 +362,7 @@ test "a control agrees with the model" (plans: [Plan; 3], steps: List<Step>) {
     Condition { state: 2, roles: [:ignored; 3] },
   ]
 
-  compare_with_model(plans, plain, steps)
+  compare_with_model(with_or_without_waits(plans), plain, steps)
 }
 
 test "a control whose layers have conditions agrees with the model" (
@@ -336,6 +377,34 @@ test "a control whose layers have conditions agrees with the model" (
   if distinct.size < 3 {
     expect design_of(plans, conditions) fails :repeated_state(_) | :repeated_condition(_)
   } else {
-    compare_with_model(plans, conditions, steps)
+    compare_with_model(with_or_without_waits(plans), conditions, steps)
   }
+}
+
+// A wait makes the order of changes at one instant matter, and these steps share many instants.
+type Burst { wait: Wait, changes: [(Index, Bool, Level); 4] }
+
+test "a control agrees with the model when changes come in bursts" (
+  plans: [Plan; 3],
+  bursts: List<Burst>,
+) {
+  conditions = [
+    Condition { state: 0, roles: [:ignored, :blocking, :ignored] },
+    Condition { state: 0, roles: [:ignored, :ignored, :needed] },
+    Condition { state: 2, roles: [:ignored; 3] },
+  ]
+
+  var steps = List<Step>()
+  for burst in bursts {
+    for i, (state, is_on, level) in burst.changes {
+      steps.push(Step {
+        wait: if i == 0 { burst.wait } else { 0 },
+        state,
+        is_on,
+        draws: level == 3,
+      })
+    }
+  }
+
+  compare_with_model(plans, conditions, steps)
 }

@@ -5,7 +5,16 @@ import layers { Control, Design, Frame, Layer, Length, Number, Timing, Value }
 
 type State = low | middle | high
 type Property = size | fill
-type Plan { size: Number?, fill: [u8; 4]?, enter: Timing, leave: Timing, hold: Length }
+
+type Plan {
+  size: Number?,
+  fill: [u8; 4]?,
+  enter: Timing,
+  leave: Timing,
+  hold: Length,
+  wait: Length?,
+}
+
 type Change { wait: Duration, state: State, is_on: Bool }
 
 fn color(bytes: [u8; 4]) -> Value {
@@ -18,7 +27,14 @@ fn control_of(plans: [Plan; 3]) -> Control<State, Property> {
     var sets = List<(Property, Value)>()
     if plan.size is some(size) { sets.push((:size, :number(size))) }
     if plan.fill is some(fill) { sets.push((:fill, color(fill))) }
-    Layer { state, sets, enter: plan.enter, leave: plan.leave, hold: plan.hold }
+    Layer {
+      state,
+      sets,
+      enter: plan.enter,
+      leave: plan.leave,
+      hold: plan.hold,
+      wait: plan.wait else 0ms,
+    }
   })
 
   design = Design.new([(:size, :number(1.0)), (:fill, color([0; 4]))], declared) catch _ {
@@ -40,7 +56,11 @@ test "no change makes a value jump, unless that state sets it by a timing of no 
     after = control.frame(now)
 
     plan = plans[Int(change.state)]
-    is_instant = (if change.is_on { plan.enter } else { plan.leave }).duration == 0ms
+
+    // A press that's released during its wait enters then, for its hold.
+    may_enter = change.is_on or ((plan.wait else 0ms) > 0ms and plan.hold > 0ms)
+    is_instant = (may_enter and plan.enter.duration == 0ms)
+      or (not change.is_on and plan.leave.duration == 0ms)
     expect after.number(:size) == before.number(:size) or (is_instant and plan.size is not none)
     expect after.color(:fill) == before.color(:fill) or (is_instant and plan.fill is not none)
   }
