@@ -70,6 +70,13 @@ pub type Control<State: Key + Copy + Owned, Property: Key + Copy + Owned> {
     track.suits(@design, position) and track.transition.started <= @now
   }
   claim every i, presence in @presences { presence.held_until <= @now + @design.layers[i].hold }
+  claim every i, presence in @presences { presence.waits_until <= @now + @design.layers[i].wait }
+  claim every i, presence in @presences {
+    if presence.defers_hold {
+      @design.layers[i].wait > 0ms
+        and presence.held_until <= presence.waits_until + @design.layers[i].hold
+    }
+  }
   claim every i, presence in @presences {
     presence.is_met == @design.layers[i].is_met_by(@states_on)
   }
@@ -90,7 +97,10 @@ pub fn Control.new(
 ) -> Control<State, Property> {
   claim never panics
   claim result.design == design and result.now == now
-  claim every presence in result.presences { presence.held_until <= now }
+  claim every presence in result.presences {
+    presence.held_until <= now and presence.waits_until <= now
+  }
+
   claim every i, layer in design.layers { result.presences[i].is_met == layer.is_met_by(states) }
   claim every state: State {
     result.states_on.has(state) == (states.has(state) and design.names(state))
@@ -128,17 +138,45 @@ pub fn Control.set(edit self, state: State, is_on: Bool, now: Duration) {
     else => old @states_on
   }
 
-  // A hold starts when a layer's own state is turned on and that meets its condition. Nothing else
-  // moves the end of it.
+  // A wait starts when a condition comes to be met after a break. Nothing else moves the end of it.
   claim every i, layer in @design.layers {
-    @presences[i].held_until
-      == if layer.state == state
-          and not (old @states_on).has(state)
-          and layer.is_met_by(@states_on) {
-            @now + layer.hold
-          } else {
-            (old @presences)[i].held_until
-          }
+    @presences[i].waits_until
+      == if @is_met_afresh(i, old self) {
+        @now + layer.wait
+      } else {
+        (old @presences)[i].waits_until
+      }
+  }
+
+  // It's only a break if time moves on, or a frame is drawn, before the condition returns.
+  claim every i, presence in @presences {
+    @just_ended[i]
+      == (((old @presences)[i].is_met and not presence.is_met)
+        or ((old @just_ended)[i] and @now == old @now))
+  }
+
+  // A press defers its hold if the layer is waiting, and isn't being held already.
+  claim every i, presence in @presences {
+    @presences[i].defers_hold
+      == if @is_pressed(i, state, old self) {
+        @now < presence.waits_until
+          and ((old @presences)[i].held_until <= @now or @still_defers(i, old self))
+      } else {
+        @still_defers(i, old self)
+      }
+  }
+
+  // A hold counts from the press, or if it's deferred, from when the wait ended or was dropped.
+  // Nothing else moves the end of it.
+  claim every i, presence in @presences {
+    presence.held_until
+      == if @is_pressed(i, state, old self) and not presence.defers_hold {
+        @now + @design.layers[i].hold
+      } else if presence.defers_hold and (old @presences)[i].is_met and not presence.is_met {
+        min(@now, presence.waits_until) + @design.layers[i].hold
+      } else {
+        (old @presences)[i].held_until
+      }
   }
 
   // No change cuts a hold short.
@@ -188,6 +226,7 @@ pub fn Control.frame(edit self, now: Duration) -> Frame<Property> {
   claim never panics
   claim terminates
   claim @design == old @design and @states_on == old @states_on and @presences == old @presences
+  claim every has_ended in @just_ended { not has_ended }
   claim result.values.size == @design.base.size
   claim every position, (property, _) in result.values { property == @design.base[position].0 }
 
@@ -208,17 +247,29 @@ pub fn Control.frame(edit self, now: Duration) -> Frame<Property> {
   claim every position, track in @tracks { identical(track, (old self).track_at(position, @now)) }
   claim @has_same_future(old self) by { future_is_kept(old self, self) }
 
-  // A layer counts for as long as it's met or held, and no longer.
+  // A layer counts for as long as it's met and has waited, or is held, and no longer.
   claim @is_on_course()
 
-  // Frames are asked for while something moves, and otherwise before any layer lets go.
+  // Frames are asked for while something moves, and otherwise before any layer comes or goes.
   claim (result.next is :soon) == @tracks.any(track => not track.transition.is_over(@now))
-  claim if result.next is :at(time) { @now < time and @active_at(time) != @active_at(@now) }
+  claim if result.next is :at(time) {
+    @now < time
+      and (@active_at(time) != @active_at(@now)
+        or any presence in @presences { presence.is_met and presence.waits_until == time })
+  }
+
   claim every time: Duration {
     if @now <= time and result.next.sleeps_through(time) { @active_at(time) == @active_at(@now) }
   }
 
-  // It has settled by the time that the holds are over, and then the longest timing.
+  // No wait is slept through, even if its end will change nothing. So none is left once settled.
+  claim every presence in @presences {
+    if presence.is_met and @now < presence.waits_until {
+      not result.next.sleeps_through(presence.waits_until)
+    }
+  }
+
+  // It has settled by the time that the waits and holds are over, and then the longest timing.
   claim every quiet: Duration {
     if (old self).is_due_to_settle(quiet, @now) { result.next is :settled }
   } by {
@@ -248,6 +299,10 @@ pub fn Control.frame(edit self, now: Duration) -> Frame<Property> {
 fn Control.advance(edit self, now: Duration) {
   claim @now == max(old @now, now)
   claim if now <= old @now { identical(self, old self) }
+  claim if old @now < now {
+    every has_ended in @just_ended { not has_ended }
+  }
+
   claim @restarts_only_what_changed(old self)
   claim @has_arrived_from(old self)
 
@@ -263,13 +318,14 @@ fn Control.advance(edit self, now: Duration) {
     prove every position in 0..@tracks.size {
       identical((old self).track_before(position, @now), (old self).track_at(position, from))
     } by {
-      stays_between_releases(old self, position, from, @now)
+      stays_between_deadlines(old self, position, from, @now)
     }
   }
 }
 
 fn Control.retarget(edit self) {
   claim @is_on_course()
+  claim every has_ended in @just_ended { not has_ended }
   claim @continues_from(old self)
   claim @restarts_only_what_changed(old self)
   claim every position, track in @tracks {
@@ -319,7 +375,38 @@ pub fn Frame.color(self, property: Property) -> Color {
 // The claims above are written in terms of these definitions, which are never compiled.
 
 spec fn Control.active_at(self, time: Duration) -> [Bool] {
-  @presences.map(presence => presence.is_met or time < presence.held_until)
+  @presences.map(presence => presence.counts_at(time))
+}
+
+spec fn Presence.counts_at(self, time: Duration) -> Bool {
+  if @is_met {
+    @waits_until <= time or (time < @held_until and not @defers_hold)
+  } else {
+    time < @held_until
+  }
+}
+
+// Whether a layer's condition has just come to be met, after a break.
+spec fn Control.is_met_afresh(self, layer: Int, before: Control<State, Property>) -> Bool {
+  @presences[layer].is_met
+    and not before.presences[layer].is_met
+    and (before.now < @now or not before.just_ended[layer])
+}
+
+// Whether this is a layer's own state, which has just been turned on and met its condition.
+spec fn Control.is_pressed(
+  self,
+  layer: Int,
+  state: State,
+  before: Control<State, Property>,
+) -> Bool {
+  @design.layers[layer].state == state
+    and not before.states_on.has(state)
+    and @design.layers[layer].is_met_by(@states_on)
+}
+
+spec fn Control.still_defers(self, layer: Int, before: Control<State, Property>) -> Bool {
+  before.presences[layer].defers_hold and not @is_met_afresh(layer, before)
 }
 
 spec fn Control.is_on_course(self) -> Bool {
@@ -380,11 +467,13 @@ spec fn Track.suits<State: Key + Copy + Owned, Property: Key + Copy + Owned>(
     }
 }
 
-// Whether every hold has been over for at least as long as any timing takes. It counts in
+// Whether every wait and hold has been over for at least as long as any timing takes. It counts in
 // microseconds, since a sum of Durations is clamped.
 internal spec fn Control.is_due_to_settle(self, quiet: Duration, time: Duration) -> Bool {
   @now <= quiet <= time
-    and (every presence in @presences { presence.is_met or presence.held_until <= quiet })
+    and (every presence in @presences {
+      (if presence.is_met { presence.waits_until } else { presence.held_until }) <= quiet
+    })
     and every layer in @design.layers {
       quiet.micros() + layer.longer_timing().micros() <= time.micros()
     }
@@ -441,7 +530,13 @@ internal spec fn Control.projected(self, position: Int, time: Duration) -> Value
 }
 
 internal spec fn Control.lets_go_at(self, layer: Int, time: Duration) -> Bool {
-  @presences.get(layer) is some(presence) and not presence.is_met and presence.held_until == time
+  @presences.get(layer) is some(presence)
+    and presence.held_until == time
+    and (not presence.is_met or time < presence.waits_until)
+}
+
+internal spec fn Control.ends_wait_at(self, layer: Int, time: Duration) -> Bool {
+  @presences.get(layer) is some(presence) and presence.is_met and presence.waits_until == time
 }
 
 // A property's transition is untouched if no other target has applied to it at any time since.

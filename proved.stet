@@ -18,7 +18,8 @@ pub fn start(design: Design<Int, Int>, states: [Int], now: Duration) -> Frame<In
 }
 
 // A change of state leaves every value on screen where it was, unless it makes or breaks the
-// condition of a layer that sets the property, and has a timing of 0ms in that direction.
+// condition of a layer that sets the property, and has a timing of 0ms in that direction. A layer
+// that has a wait and a hold may also enter as its condition ends.
 pub fn interrupt(
   edit control: Control<Int, Int>,
   state: Int,
@@ -31,7 +32,8 @@ pub fn interrupt(
     result.1.values[position] == result.0.values[position] or any layer in control.design.layers {
       layer.names(state)
         and layer.is_met_by(control.states_on) != layer.is_met_by((old control).states_on)
-        and layer.snaps(property, is_on != layer.blocked_by.has(state))
+        and (layer.snaps(property, is_on != layer.blocked_by.has(state))
+          or (layer.wait > 0ms and layer.hold > 0ms and layer.snaps(property, true)))
     }
   }
 
@@ -62,12 +64,14 @@ pub fn press_while_blocked(
 }
 
 // From one microsecond to the next, each value only goes where its transition was taking it, unless
-// a layer that sets it ends its hold just then, and leaves in 0ms.
+// a layer that sets it ends its hold just then, and leaves in 0ms, or ends its wait and enters in
+// 0ms.
 pub fn tick(edit control: Control<Int, Int>, now: Duration) -> (Control<Int, Int>, Frame<Int>) {
   claim result.1.values.size == control.design.base.size
   claim every position, (property, value) in result.1.values {
     result.0.projected(position, control.now) == value or any i, layer in control.design.layers {
-      control.lets_go_at(i, control.now) and layer.snaps(property, false)
+      (control.lets_go_at(i, control.now) and layer.snaps(property, false))
+        or (control.ends_wait_at(i, control.now) and layer.snaps(property, true))
     }
   }
 
@@ -124,25 +128,27 @@ pub fn set_late(
   often
 }
 
-// Whenever it's drawn, a control that's left alone settles within its longest hold and its longest
-// timing together.
+// Whenever it's drawn, a control that's left alone settles within its longest wait or hold, and its
+// longest timing together.
 pub fn settle(
   edit control: Control<Int, Int>,
   times: [Duration],
-  hold: Length,
+  pause: Length,
   timing: Length,
   now: Duration,
 ) -> Frame<Int> {
   require every layer in control.design.layers {
-    layer.hold <= hold and layer.enter.duration <= timing and layer.leave.duration <= timing
+    max(layer.wait, layer.hold) <= pause
+      and layer.enter.duration <= timing
+      and layer.leave.duration <= timing
   }
 
   require every time in times { time <= now }
-  require control.now.micros() + hold.micros() + timing.micros() <= now.micros()
+  require control.now.micros() + pause.micros() + timing.micros() <= now.micros()
 
   claim result.next is :settled
 
-  prove control.is_due_to_settle(control.now + hold, now)
+  prove control.is_due_to_settle(control.now + pause, now)
   draw_late(edit control, times, now).0
 }
 

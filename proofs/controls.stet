@@ -1,23 +1,21 @@
 part of controls
 
-// Between one release and the next, a frame finds nothing to change.
-proof fn stays_between_releases<State: Key + Copy + Owned, Property: Key + Copy + Owned>(
+// Between one deadline and the next, a frame finds nothing to change.
+proof fn stays_between_deadlines<State: Key + Copy + Owned, Property: Key + Copy + Owned>(
   control: Control<State, Property>,
   position: Int,
   from: Duration,
   to: Duration,
 ) {
   require 0 <= position < control.tracks.size, control.now <= from < to
-  require every presence in control.presences {
-    presence.is_met or not (from < presence.held_until < to)
-  }
+  require every presence in control.presences { to <= (presence.deadline(from) else to) }
 
   decreases to.micros() - from.micros()
 
   claim identical(control.track_before(position, to), control.track_at(position, from))
 
   if from < to - 1us {
-    stays_between_releases(control, position, from, to - 1us)
+    stays_between_deadlines(control, position, from, to - 1us)
     prove control.active_at(to - 1us) == control.active_at(from)
   }
 }
@@ -98,7 +96,7 @@ internal proof fn arrive_together(
   }
 }
 
-// Once the last hold has ended, no new transition starts.
+// Once the last wait or hold has ended, no new transition starts.
 proof fn comes_to_rest<State: Key + Copy + Owned, Property: Key + Copy + Owned>(
   control: Control<State, Property>,
   quiet: Duration,
@@ -109,7 +107,7 @@ proof fn comes_to_rest<State: Key + Copy + Owned, Property: Key + Copy + Owned>(
   claim every position in 0..control.tracks.size {
     control.track_at(position, time).transition.is_over(time)
   } by {
-    if quiet < time { stays_between_releases(control, position, quiet, time) }
+    if quiet < time { stays_between_deadlines(control, position, quiet, time) }
     prove control.active_at(time) == control.active_at(quiet)
   }
 }
