@@ -98,9 +98,10 @@ pub fn Control.new(
   claim never panics
   claim result.design == design and result.now == now
   claim every presence in result.presences {
-    presence.held_until <= now and presence.waits_until <= now
+    presence.held_until <= now and presence.waits_until <= now and not presence.defers_hold
   }
 
+  claim every has_ended in result.just_ended { not has_ended }
   claim every i, layer in design.layers { result.presences[i].is_met == layer.is_met_by(states) }
   claim every state: State {
     result.states_on.has(state) == (states.has(state) and design.names(state))
@@ -251,6 +252,7 @@ pub fn Control.frame(edit self, now: Duration) -> Frame<Property> {
   claim @is_on_course()
 
   // Frames are asked for while something moves, and otherwise before any layer comes or goes.
+  claim result.next == @next_frame()
   claim (result.next is :soon) == @tracks.any(track => not track.transition.is_over(@now))
   claim if result.next is :at(time) {
     @now < time
@@ -386,6 +388,10 @@ spec fn Presence.counts_at(self, time: Duration) -> Bool {
   }
 }
 
+internal spec fn Control.counts(self, layer: Int, time: Duration) -> Bool {
+  @presences.get(layer) is some(presence) and presence.counts_at(time)
+}
+
 // Whether a layer's condition has just come to be met, after a break.
 spec fn Control.is_met_afresh(self, layer: Int, before: Control<State, Property>) -> Bool {
   @presences[layer].is_met
@@ -498,6 +504,18 @@ internal spec fn Control.has_same_future(self, before: Control<State, Property>)
       }
     }
 }
+
+// Where the two differ over a layer, it's neither met nor held in either.
+internal spec fn Control.differs_only_in_idle_layers(
+  self,
+  other: Control<State, Property>,
+) -> Bool {
+  @presences.size == other.presences.size and every i, presence in @presences {
+    presence == other.presences[i] or (presence.is_idle(@now) and other.presences[i].is_idle(@now))
+  }
+}
+
+spec fn Presence.is_idle(self, time: Duration) -> Bool { not @is_met and @held_until <= time }
 
 internal spec fn NextFrame.sleeps_through(self, time: Duration) -> Bool {
   match self {

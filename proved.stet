@@ -63,6 +63,95 @@ pub fn press_while_blocked(
   (pressed.frame(now), control.frame(now))
 }
 
+// A change that only starts waits leaves every value on its way until the first of them ends.
+pub fn start_waiting(
+  edit control: Control<Int, Int>,
+  state: Int,
+  is_on: Bool,
+  began: Duration,
+  later: Duration,
+) -> (Frame<Int>, Frame<Int>) {
+  require control.now <= began <= later
+  proved require every i, layer in control.design.layers {
+    if layer.names(state) {
+      not layer.is_met_by(control.states_on)
+        and not control.counts(i, began)
+        and later < began + layer.wait
+    }
+  }
+
+  claim result.0.values == result.1.values
+
+  _ = control.frame(began)
+  var waiting = copy control
+  waiting.set(state, is_on, began)
+  proof controls.show_the_same(control, waiting, later)
+  (waiting.frame(later), control.frame(later))
+}
+
+// If those layers have no holds, and the change is undone by the end of their waits, each later
+// frame is as if it had never come.
+pub fn drop_wait(
+  edit control: Control<Int, Int>,
+  state: Int,
+  is_on: Bool,
+  began: Duration,
+  ended: Duration,
+  later: Duration,
+) -> (Frame<Int>, Frame<Int>) {
+  require control.now <= began <= ended <= later
+  require control.states_on.has(state) != is_on
+  proved require every layer in control.design.layers {
+    if layer.names(state) {
+      not layer.is_met_by(control.states_on) and layer.hold == 0ms and ended <= began + layer.wait
+    }
+  }
+
+  claim result.0 == result.1
+
+  _ = control.frame(began)
+  var waited = copy control
+  waited.set(state, is_on, began)
+  spec waiting = waited
+  proof controls.keep_pace(control, waiting, ended)
+  waited.set(state, not is_on, ended)
+  prove waited.differs_only_in_idle_layers(control)
+  proof controls.show_the_same(control, waited, later)
+  frames = (waited.frame(later), control.frame(later))
+  proof controls.wake_together(control, waited)
+  frames
+}
+
+// However brief a press is, it's held. If its layer has yet to show at the release, the whole hold
+// comes after that.
+pub fn tap(
+  edit control: Control<Int, Int>,
+  state: Int,
+  pressed: Duration,
+  released: Duration,
+) -> Control<Int, Int> {
+  require control.now <= pressed <= released, not control.states_on.has(state)
+
+  claim every i, layer in control.design.layers {
+    if layer.state == state and layer.is_met_by((old control).states_on + [state]) {
+      every time: Duration {
+        start = if result.counts(i, pressed) or result.counts(i, released) {
+          pressed
+        } else {
+          released
+        }
+
+        if released <= time < start + layer.hold { control.counts(i, time) }
+      }
+    }
+  }
+
+  control.set(state, true, pressed)
+  down = copy control
+  control.set(state, false, released)
+  down
+}
+
 // From one microsecond to the next, each value only goes where its transition was taking it, unless
 // a layer that sets it ends its hold just then, and leaves in 0ms, or ends its wait and enters in
 // 0ms.

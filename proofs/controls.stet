@@ -96,6 +96,57 @@ internal proof fn arrive_together(
   }
 }
 
+// Two controls keep pace for as long as the same layers count in both.
+internal proof fn keep_pace(before: Control<Int, Int>, after: Control<Int, Int>, until: Duration) {
+  require identical(after.design, before.design), before.now <= after.now <= until
+  require after.has_arrived_from(before)
+  require every i in 0..after.presences.size {
+    every time: Duration {
+      if after.now <= time < until { after.counts(i, time) == before.counts(i, time) }
+    }
+  }
+
+  decreases until.micros() - after.now.micros()
+
+  claim every position in 0..after.tracks.size {
+    identical(after.track_before(position, until), before.track_before(position, until))
+  }
+
+  if after.now < until {
+    keep_pace(before, after, until - 1us)
+    prove after.active_at(until - 1us) == before.active_at(until - 1us)
+  }
+}
+
+// So a frame finds their tracks the same, if the same layers count at its own time too.
+internal proof fn show_the_same(
+  before: Control<Int, Int>,
+  after: Control<Int, Int>,
+  now: Duration,
+) {
+  require identical(after.design, before.design), before.now <= after.now <= now
+  require after.has_arrived_from(before)
+  require every i in 0..after.presences.size {
+    every time: Duration {
+      if after.now <= time <= now { after.counts(i, time) == before.counts(i, time) }
+    }
+  }
+
+  claim every position in 0..after.tracks.size {
+    identical(after.track_at(position, now), before.track_at(position, now))
+  }
+
+  keep_pace(before, after, now)
+  prove after.active_at(now) == before.active_at(now)
+}
+
+// A wait that has been dropped asks for no frame.
+internal proof fn wake_together(first: Control<Int, Int>, second: Control<Int, Int>) {
+  require first.now == second.now, second.differs_only_in_idle_layers(first)
+
+  claim first.next_deadline() == second.next_deadline()
+}
+
 // Once the last wait or hold has ended, no new transition starts.
 proof fn comes_to_rest<State: Key + Copy + Owned, Property: Key + Copy + Owned>(
   control: Control<State, Property>,
