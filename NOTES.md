@@ -23,7 +23,7 @@
 8. The frame rate never alters an animation, if each change is passed in before any frame for its
    time or later.
 9. A layer only counts while its condition is met and its wait is over, or during a hold that began
-   when it was met, up to the instant that it ended.
+   when it was met. The hold of a press whose wait is dropped begins at the last such instant.
 10. A press that comes and goes while every layer that names it is blocked never shows, and asks for
     no frame.
 11. A control is never settled while a layer is waiting.
@@ -36,11 +36,6 @@
   for pressed and checked shows until the release.
 - A blocked state counts in other layers' conditions. So a focus ring that's blocked by pressed
   alone goes out while a disabled button is pressed.
-- A layer becomes active once its condition has been met for its whole wait without a break. A break
-  drops the wait, even while the layer is fading out. Leaving and starting states don't wait.
-- Off and on again at one instant is no break, unless a frame is drawn between the two.
-- A waiting layer asks for a frame when its wait ends, even if a higher layer would hide it.
-- A press that has to wait starts its hold when the wait ends or is dropped.
 - A layer whose condition returns during its hold waits again, while the hold runs on. If the hold
   ends first, the layer leaves until the wait is over.
 - Turning on a state that's already on, or off one that's already off, changes nothing. So a key

@@ -99,6 +99,44 @@ fn main() {
 }
 ```
 
+## Layers that wait
+A layer may `wait` before it shows, so that a spinner or a tooltip doesn't flash. The wait is `0ms`
+if it's left out.
+
+```stet
+import ui/layers { Control, Design, Layer, Timing }
+
+type State = loading
+type Property = spinner
+
+fn main() {
+  design = Design<State, Property>.new(
+    [(:spinner, :number(0.0))],
+    [
+      Layer {
+        state: :loading,
+        sets: [(:spinner, :number(100.0))],
+        enter: Timing(100ms, :linear),
+        leave: Timing(200ms, :linear),
+        hold: 0ms,  // With a hold, even the quickest save would be shown.
+        wait: 300ms,
+      },
+    ],
+  )
+
+  // A quick save never shows its spinner.
+  var button = Control.new(design, 0ms)
+  button.set(:loading, true, 0ms)
+  Console.print("{button.frame(0ms).next}")  // This prints "at(300ms)".
+  button.set(:loading, false, 80ms)
+  Console.print("{button.frame(80ms).next}")  // This prints "settled".
+
+  // A slow one fades it in after 300ms.
+  button.set(:loading, true, 1000ms)
+  Console.print("{button.frame(1350ms).number(:spinner)}")  // This prints "50".
+}
+```
+
 ## The calls
 | Call | What it does |
 |-|-|
@@ -106,7 +144,7 @@ fn main() {
 | `Timing(duration, easing)` | The easing is CSS's `:ease` (the default), `:linear`, `:ease_in`, `:ease_out` or `:ease_in_out`, or `:bezier(Curve { x1, y1, x2, y2 })` with each from 0 to 1, so nothing overshoots. A duration of `0ms` jumps. |
 | `Control.new(design, now, states)` | Makes a control that has already settled in these states, or by default in none. |
 | `control.set(state, is_on, now)` | Turns a state on or off. **Pass in all the changes that you have, and then draw a frame.** A state that no layer names changes nothing. |
-| `control.frame(now)` | Returns the `values`, and `next`, which is `:soon` (at the next refresh), `:at(time)` (when a hold ends) or `:settled` (not until a state changes). |
+| `control.frame(now)` | Returns the `values`, and `next`, which is `:soon` (at the next refresh), `:at(time)` (when a wait or a hold ends) or `:settled` (not until a state changes). |
 | `frame.number(property)`, `frame.color(property)` | Reads one value. It panics if the design has no such property of that kind. |
 
 States and properties are your own variants, or Text. A value is a finite number or a color. A time
@@ -119,9 +157,14 @@ so give each item of a long list a control of its own.
 - **Condition.** A layer's condition is met while its own state and all that it needs are on, and
   none that blocks it is. It looks only at what's on and off, and never at a hold. It may name a
   state that has no layer of its own.
-- **Target.** A layer is active while its condition is met or its hold lasts. Each property takes
-  its value from the highest active layer that sets it. That's the order of declaration alone,
-  however many states a layer names.
+- **Wait.** A layer waits until its condition has been met for its whole `wait` without a break,
+  whichever state completed it. It enters from that moment, however late the next frame is, and asks
+  for a frame then, even if a higher layer would hide it. If the condition ends sooner, the wait is
+  dropped, and starts afresh next time, even if the layer is still fading out. Leaving doesn't wait,
+  and nor do the states that a control starts in.
+- **Target.** A layer is active while its condition is met and its wait is over, or while its hold
+  lasts. Each property takes its value from the highest active layer that sets it. That's the order
+  of declaration alone, however many states a layer names.
 - **Timing.** When a property passes from one layer to another, the higher of the two gives the
   timing: its `enter` if it's taking over, and its `leave` if it's letting go, whichever state
   caused that.
@@ -140,33 +183,44 @@ so give each item of a long list a control of its own.
 - **Holds and conditions.** Nothing cuts a hold short, so a tap that disables its own button is
   still seen in full, unless a higher layer covers it. A press that's blocked neither starts a hold
   nor extends one. Nor does a layer that becomes active because some other state changed.
-- **Stalls.** A hold counts from the press, and doesn't wait for a frame. So an app that stalls for
-  the hold and the leaving together never shows that press.
+- **Holds and waits.** A press that has to wait starts its hold when the wait ends. **A wait never
+  loses a press that has a hold.** If the condition ends during the wait, the layer shows from that
+  moment, for its whole hold. So a layer that should skip brief states wants a hold of `0ms`.
+- **Stalls.** A hold starts on time, whether or not a frame is drawn. So an app that stalls for the
+  hold and the leaving together never shows that press.
 - **Interruption.** A new transition starts from the value for the moment of the change, and not
   from the last frame's.
 - **One instant.** Changes at one instant count as one, unless a frame between them keeps them
   apart. But whether a hold starts is judged by their order. So "pressed, then disabled" is held,
-  and "disabled, then pressed" isn't.
+  and "disabled, then pressed" isn't. Off and on again at one instant is no break in a wait.
 - **Time.** A time that's earlier than one that the control has already been given counts as that
   later one, however much earlier it is. So **all of a control's times have to come from one
   clock.** If one is far ahead, whatever was moving finishes at once, and the control's time then
-  stands still until the clock catches up. Meanwhile no hold ends, and a new transition stays at its
-  start and asks for every frame. To recover sooner, make a new control.
+  stands still until the clock catches up. Meanwhile no wait or hold ends, and a new transition
+  stays at its start and asks for every frame. To recover sooner, make a new control.
 - **Colors** are mixed in sRGB and weighted by opacity, so a fade from transparent keeps its hue.
 
 ## What's proved
 - Once a frame says `:settled`, each property exactly equals the value from the highest layer whose
   condition is met and that sets it, or its base value. A new control is settled in the states that
-  it's given, with no holds.
-- A change of state, or the end of a hold, leaves each value where it is at that moment. The only
-  exception is a property that's set by a layer whose condition or hold begins or ends just then, if
-  that layer enters or leaves there in `0ms`.
+  it's given, with no waits or holds.
+- A change of state, or the end of a wait or a hold, leaves each value where it is at that moment.
+  The only exception is a property that's set by a layer whose condition, wait or hold begins or
+  ends just then, if that layer enters or leaves there in `0ms`.
 - Each number, and each channel of a color, stays between where its transition started and its
   target.
 - A property's transition is left untouched for as long as its target stays the same.
-- A layer counts toward the targets while its condition is met or its hold lasts, and no longer.
-- A layer's hold starts just when its own state is turned on and that leaves its condition met.
-  Nothing else extends it, and nothing cuts it short.
+- A layer counts toward the targets while its condition is met and its wait is over, or while its
+  hold lasts, and at no other time.
+- A layer's wait starts just when its condition comes to be met after a break. Off and on again is
+  no break, unless time moves on or a frame is drawn between the two.
+- While a layer is waiting, no frame says `:settled`, or names a time after the end of the wait.
+- Say that a frame has just been drawn, and every layer that names a state is unmet and inactive.
+  Then a change of that state alters no value until the shortest of their waits is over. If they
+  have no holds and it's undone by then, the next frame is as if it had never come.
+- A layer gets a hold just when its own state is turned on and that leaves its condition met. It
+  counts from then, or if the layer has yet to show, from when its wait ends or is dropped. Nothing
+  else extends it, and nothing cuts it short.
 - While every layer that names a state is blocked by another, that state can come and go any number
   of times, and each frame is as if it never had, including when it asks for the next.
 - A transition gets its timing from the higher of the two layers, and never takes longer than that.
@@ -181,8 +235,8 @@ so give each item of a long list a control of its own.
   change of state does. That leaves out a frame at the time of a change or later, if it's drawn
   before the change is passed in. It may delay the change, or keep it apart from another one at that
   instant, such as the end of a hold.
-- A control that's left alone settles within its design's longest hold plus its longest timing,
-  however often it's drawn.
+- A control that's left alone settles within its design's longest wait or hold plus its longest
+  timing, however often it's drawn.
 - Nothing changes before the time that `:at` names, or after `:settled`, until the next `set`.
 - `frame.number` and `frame.color` only return a value that the frame has for that property.
 - `Design.new` refuses just the designs that are described above.
@@ -197,17 +251,18 @@ tests:
 - The values along the way: that they follow the easing's curve, and how colors are mixed.
 - How much a reversal is shortened by. For a color, or outside the limits above, that it's shortened
   at all.
-- The default of `:ease`, and which `DesignError` a bad design gets.
+- That a wait disturbs no other layer when other states change during it.
+- The defaults of `:ease` and of no wait, and which `DesignError` a bad design gets.
 - That a layer with no `hold` doesn't compile (test/forgotten_hold.sh).
 - States and properties that are variants or Text.
 
 Generated designs and changes are compared with a model that moves a millisecond at a time, and
 checks every value and `next` at each one (tests/model.tests). It has numbers, opaque and
-translucent colors, every kind of easing, holds, `0ms` timings, starting states, conditions and
-several layers for one state. Curves are also checked by themselves, with any control points, and
-reversals with any numbers and colors.
+translucent colors, every kind of easing, waits, holds, `0ms` timings, starting states, conditions
+and several layers for one state. Curves are also checked by themselves, with any control points,
+and reversals with any numbers and colors.
 
 ## What's checked at run time
-Numbers that aren't finite, negative timings and holds, and curves outside 0 to 1 are ruled out by
-their types. Where the compiler can't see a value, it's checked at run time, and a bad one panics.
-So does reading a property that the design doesn't have, or as the wrong kind.
+Numbers that aren't finite, negative timings, waits and holds, and curves outside 0 to 1 are ruled
+out by their types. Where the compiler can't see a value, it's checked at run time, and a bad one
+panics. So does reading a property that the design doesn't have, or as the wrong kind.
