@@ -1,6 +1,5 @@
 // Compares controls of generated designs with a model that moves one millisecond at a time.
 
-import arrays
 import colors
 import layers { Control, Curve, Design, Easing, Frame, Layer, NextFrame, Timing, Value }
 
@@ -351,8 +350,12 @@ fn compare_with_model(plans: [Plan; 3], conditions: [Condition; 3], steps: [Step
 }
 
 // Few generated designs would have no waits at all, so each one is tried that way too.
-fn with_or_without_waits(plans: [Plan; 3]) -> [Plan; 3] {
-  if each(true, false) { plans } else { arrays.map(plans, plan => Plan { ..plan, wait: 0 }) }
+fn with_or_without_waits(take plans: [Plan; 3]) -> [Plan; 3] {
+  if each(false, true) {
+    for edit plan in plans { plan.wait = 0 }
+  }
+
+  plans
 }
 
 test "a control agrees with the model" (plans: [Plan; 3], steps: List<Step>) {
