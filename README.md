@@ -185,7 +185,8 @@ so give each item of a long list a control of its own.
   nor extends one. Nor does a layer that becomes active because some other state changed.
 - **Holds and waits.** A press that has to wait starts its hold when the wait ends. **A wait never
   loses a press that has a hold.** If the condition ends during the wait, the layer shows from that
-  moment, for its whole hold. So a layer that should skip brief states wants a hold of `0ms`.
+  moment, for its whole hold. So a layer that should skip brief states wants a hold of `0ms`. A
+  press during an earlier hold starts its own hold at once, and gets no other when its wait ends.
 - **Stalls.** A hold starts on time, whether or not a frame is drawn. So an app that stalls for the
   hold and the leaving together never shows that press.
 - **Interruption.** A new transition starts from the value for the moment of the change, and not
@@ -201,28 +202,35 @@ so give each item of a long list a control of its own.
 - **Colors** are mixed in sRGB and weighted by opacity, so a fade from transparent keeps its hue.
 
 ## What's proved
+**Values**
 - Once a frame says `:settled`, each property exactly equals the value from the highest layer whose
-  condition is met and that sets it, or its base value. A new control is settled in the states that
-  it's given, with no waits or holds.
-- A change of state, or the end of a wait or a hold, leaves each value where it is at that moment.
-  The only exception is a property that's set by a layer whose condition, wait or hold begins or
-  ends just then, if that layer enters or leaves there in `0ms`.
+  condition is met and that sets it, or its base value.
+- A new control is settled in the states that it's given, with no waits or holds.
+- No value jumps when a state changes, or when a wait or a hold ends, unless a layer that sets it
+  enters or leaves just then in `0ms`.
 - Each number, and each channel of a color, stays between where its transition started and its
   target.
 - A property's transition is left untouched for as long as its target stays the same.
-- A layer counts toward the targets while its condition is met and its wait is over, or while its
-  hold lasts, and at no other time.
+
+**Waits, holds and blocks**
+- A layer is active while its condition is met and its wait is over, or while its hold lasts, and at
+  no other time.
 - A layer's wait starts just when its condition comes to be met after a break. Off and on again is
   no break, unless time moves on or a frame is drawn between the two.
 - While a layer is waiting, no frame says `:settled`, or names a time after the end of the wait.
-- Say that a frame has just been drawn, and every layer that names a state is unmet and inactive.
-  Then a change of that state alters no value until the shortest of their waits is over. If they
-  have no holds and it's undone by then, the next frame is as if it had never come.
-- A layer gets a hold just when its own state is turned on and that leaves its condition met. It
-  counts from then, or if the layer has yet to show, from when its wait ends or is dropped. Nothing
-  else extends it, and nothing cuts it short.
-- While every layer that names a state is blocked by another, that state can come and go any number
-  of times, and each frame is as if it never had, including when it asks for the next.
+- A layer gets a hold just when its own state is turned on and that leaves its condition met. If the
+  layer is active then, the hold starts at once. If not, it starts when the wait ends or is dropped.
+  Nothing else extends a hold, and nothing cuts it short.
+- A change that only starts the waits of inactive layers alters no value until the first wait ends.
+  If those layers have no holds, and the change is undone by then, it leaves no trace in the next
+  frame.
+- While every layer that names a state is blocked by another state, it can come and go any number of
+  times without altering a value, or when the next frame is wanted.
+
+The last two are proved for when no other state changes meanwhile. The one on waits also assumes
+that a frame was drawn at the moment of the change, just before it.
+
+**Timings**
 - A transition gets its timing from the higher of the two layers, and never takes longer than that.
   It keeps the easing, and is only shortened if it turns round to return to its previous target, or
   is already at the new one.
@@ -231,13 +239,16 @@ so give each item of a long list a control of its own.
 - A number that turns back to its previous target, from at most 98% of the way to the other, takes
   less than the whole timing. That's for targets within a billion of zero and at least 0.001 apart,
   and timings from 1ms to a year.
-- The frame rate changes nothing. Earlier frames alter neither a later frame, nor what a later
-  change of state does. That leaves out a frame at the time of a change or later, if it's drawn
-  before the change is passed in. It may delay the change, or keep it apart from another one at that
-  instant, such as the end of a hold.
-- A control that's left alone settles within its design's longest wait or hold plus its longest
-  timing, however often it's drawn.
+
+**Frames**
+- The frame rate changes nothing, if each change is passed in before any frame for its time or
+  later, and no frame comes between two changes at one instant. Even a frame with an earlier time
+  keeps those two apart.
+- A control that's left alone settles, however often it's drawn. That takes at most its design's
+  longest wait or hold, and then its longest timing.
 - Nothing changes before the time that `:at` names, or after `:settled`, until the next `set`.
+
+**Calls**
 - `frame.number` and `frame.color` only return a value that the frame has for that property.
 - `Design.new` refuses just the designs that are described above.
 - `set` and `frame` never panic, and always return.
@@ -251,7 +262,7 @@ tests:
 - The values along the way: that they follow the easing's curve, and how colors are mixed.
 - How much a reversal is shortened by. For a color, or outside the limits above, that it's shortened
   at all.
-- That a wait disturbs no other layer when other states change during it.
+- That a wait or a blocked state disturbs nothing when other states change meanwhile.
 - The defaults of `:ease` and of no wait, and which `DesignError` a bad design gets.
 - That a layer with no `hold` doesn't compile (test/forgotten_hold.sh).
 - States and properties that are variants or Text.
