@@ -1,0 +1,99 @@
+// A list row whose highlight waits, so that a touch which becomes a scroll won't light it.
+
+import layers { Control, Design, Layer, NextFrame, Timing }
+
+type State = pressed | scrolling | hovered
+type Property = shade
+type Row = Control<State, Property>
+
+fn highlight() -> Layer<State, Property> {
+  Layer {
+    state: :pressed,
+    blocked_by: [:scrolling],
+    sets: [(:shade, :number(100.0))],
+    enter: Timing(50ms, :linear),
+    leave: Timing(50ms, :linear),
+    hold: 150ms,
+    wait: 100ms,
+  }
+}
+
+// The row is pressed at 0ms.
+fn pressed_row(layer: Layer<State, Property>, states: [State] = []) -> Row {
+  var row = Control.new(Design<State, Property>.new([(:shade, :number(0.0))], [layer]), 0ms, states)
+  row.set(:pressed, true, 0ms)
+  row
+}
+
+fn expect_frame(edit row: Row, time: Duration, shade: F64, next: NextFrame) {
+  frame = row.frame(time)
+  expect frame.number(:shade) == shade
+  expect frame.next == next
+}
+
+// The highlight enters at this time, and stays for the whole of its hold.
+fn expect_held_from(edit row: Row, start: Duration) {
+  expect_frame(edit row, start + 25ms, 50.0, :soon)
+  expect_frame(edit row, start + 50ms, 100.0, :at(start + 150ms))
+  expect_frame(edit row, start + 150ms, 100.0, :soon)
+  expect_frame(edit row, start + 200ms, 0.0, :settled)
+}
+
+test "a touch that becomes a scroll never lights the row" {
+  var row = pressed_row(highlight())
+  if each(false, true) {
+    for is_on in [false, true] { row.set(:pressed, is_on, 30ms) }
+  }
+
+  row.set(:scrolling, true, 40ms)
+  for time in [40ms, 90ms] { expect_frame(edit row, time, 0.0, :settled) }
+}
+
+test "a need that goes off during the wait drops the press too" {
+  var row = pressed_row(Layer { ..highlight(), needs: [:hovered], blocked_by: [] }, [:hovered])
+  row.set(:hovered, false, 40ms)
+  for time in [40ms, 90ms] { expect_frame(edit row, time, 0.0, :settled) }
+}
+
+test "a scroll that starts just as the wait ends doesn't cut the hold short" {
+  var row = pressed_row(highlight())
+  row.set(:scrolling, true, 100ms)
+  expect_held_from(edit row, 100ms)
+}
+
+test "a release and then a scroll at one instant is a tap" {
+  var row = pressed_row(highlight())
+  row.set(:pressed, false, 30ms)
+  row.set(:scrolling, true, 30ms)
+  expect_held_from(edit row, 30ms)
+}
+
+test "a scroll and then a release at one instant is no tap" {
+  var row = pressed_row(highlight())
+
+  // It's the change that last ended the condition that decides, and not the first.
+  if each(false, true) {
+    for is_on in [false, true] { row.set(:pressed, is_on, 30ms) }
+  }
+
+  row.set(:scrolling, true, 30ms)
+  row.set(:pressed, false, 30ms)
+  expect_frame(edit row, 30ms, 0.0, :settled)
+}
+
+test "a scroll that comes and goes at one instant doesn't lose a tap" {
+  released = each(40ms, 60ms)
+  var row = pressed_row(highlight())
+  for is_on in [true, false] { row.set(:scrolling, is_on, 40ms) }
+  row.set(:pressed, false, released)
+  expect_held_from(edit row, released)
+}
+
+test "a dropped press doesn't get its hold back when the scroll stops" {
+  var row = pressed_row(highlight())
+  row.set(:scrolling, true, 40ms)
+  row.set(:scrolling, false, 50ms)
+  expect_frame(edit row, 50ms, 0.0, :at(150ms))
+  row.set(:pressed, false, 60ms)
+  expect_frame(edit row, 60ms, 0.0, :settled)
+}
