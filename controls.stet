@@ -183,6 +183,16 @@ pub fn Control.set(edit self, state: State, is_on: Bool, now: Duration) {
   // No change cuts a hold short.
   claim every i, presence in @presences { presence.held_until >= (old @presences)[i].held_until }
 
+  // A block that comes on, or a need that goes off, never brings a layer on, now or later.
+  claim every i, layer in @design.layers {
+    if (if is_on { layer.blocked_by } else { layer.needs }).has(state)
+        and not (old self).counts(i, @now) {
+      every time: Duration {
+        if @now <= time { not @counts(i, time) }
+      }
+    }
+  }
+
   // While a state is blocked, its coming and going make no difference to what's shown.
   claim if @design.blocks(state, old @states_on) { @has_same_future(old self) } by {
     future_is_kept_on_arrival(old self, self)
