@@ -1,11 +1,7 @@
 # Notes
 
 ## Open questions
-- Should a wait drop a press that has a hold? The ticket drops a wait whose condition ends sooner,
-  and doesn't mention holds, but rule 4 says that however brief a press is, it's held. They clash
-  only if a layer has both a wait and a hold, and a press ends during the wait. Today rule 4 wins:
-  the layer shows from that moment, for its whole hold. That suits a tap, but it means that a
-  spinner needs a hold of 0ms, and can't use one to stay up for a minimum time.
+None.
 
 ## What must always hold
 1. Once settled, each property exactly equals the value from the highest layer whose condition is
@@ -14,8 +10,9 @@
    only for the properties that it applies to.
 3. A property whose target didn't change is never restarted.
 4. However brief a press is, each of its layers whose condition it meets stays active for its whole
-   hold, whatever changes next, and then lets go. A press can only go unheld if the designer wrote
-   that it should, by a condition or by the hold that every layer has to give.
+   hold, and then lets go. Only another state that ends the condition before the layer's wait is
+   over drops the press. So a press can only go unheld if the designer wrote that it should, by a
+   condition or by the hold that every layer has to give.
 5. A value that keeps going the same way is never hurried, and one that turns back midway to its
    previous target always is. No transition takes longer than its timing.
 6. An app that draws only when it's asked to misses nothing, and is left alone in the end.
@@ -23,13 +20,15 @@
 8. The frame rate never alters an animation, if each change is passed in before any frame for its
    time or later.
 9. A layer only counts while its condition is met and its wait is over, or during a hold that began
-   when it was met. The hold of a press whose wait is dropped begins at the last such instant.
+   when it was met. The hold of a press that's released during its wait begins at the release.
 10. A press that comes and goes while every layer that names it is blocked never shows, and asks for
     no frame.
 11. A control is never settled while a layer is waiting.
 12. One layer's waiting never delays or restarts what another layer is doing.
 13. A design with no waits compiles, gives the values and asks for the frames that it would if there
     were no such thing as a wait.
+14. A layer that isn't active never becomes active because one of its blocks came on, or one of its
+    needs went off.
 
 ## Other rules
 - A higher layer covers a held one. So if a box is checked while it's still pressed, a higher layer

@@ -183,9 +183,11 @@ so give each item of a long list a control of its own.
 - **Holds and conditions.** Nothing cuts a hold short, so a tap that disables its own button is
   still seen in full, unless a higher layer covers it. A press that's blocked neither starts a hold
   nor extends one. Nor does a layer that becomes active because some other state changed.
-- **Holds and waits.** A press that has to wait starts its hold when the wait ends. **A wait never
-  loses a press that has a hold.** If the condition ends during the wait, the layer shows from that
-  moment, for its whole hold. So a layer that should skip brief states wants a hold of `0ms`. A
+- **Holds and waits.** A press that has to wait starts its hold when the wait ends, and from that
+  very instant nothing cuts it short. If a block comes on or a need goes off before then, the press
+  is dropped with its hold, so a touch that becomes a scroll never lights its row. **If the layer's
+  own state goes off during the wait, that's a tap,** and the layer shows from that moment, for its
+  whole hold. A quick save can't be told from a tap, so a spinner wants a hold of `0ms`. A
   press during an earlier hold starts its own hold at once, and gets no other when its wait ends.
 - **Stalls.** A hold starts on time, whether or not a frame is drawn. So an app that stalls for the
   hold and the leaving together never shows that press.
@@ -193,7 +195,9 @@ so give each item of a long list a control of its own.
   from the last frame's.
 - **One instant.** Changes at one instant count as one, unless a frame between them keeps them
   apart. But whether a hold starts is judged by their order. So "pressed, then disabled" is held,
-  and "disabled, then pressed" isn't. Off and on again at one instant is no break in a wait.
+  and "disabled, then pressed" isn't. During a wait, the change that last ended the condition
+  decides, so "released, then scrolling" is a tap, and "scrolling, then released" isn't. Off and on
+  again at one instant is no break in a wait.
 - **Time.** A time that's earlier than one that the control has already been given counts as that
   later one, however much earlier it is. So **all of a control's times have to come from one
   clock.** If one is far ahead, whatever was moving finishes at once, and the control's time then
@@ -219,8 +223,11 @@ so give each item of a long list a control of its own.
   no break, unless time moves on or a frame is drawn between the two.
 - While a layer is waiting, no frame says `:settled`, or names a time after the end of the wait.
 - A layer gets a hold just when its own state is turned on and that leaves its condition met. If the
-  layer is active then, the hold starts at once. If not, it starts when the wait ends or is dropped.
-  Nothing else extends a hold, and nothing cuts it short.
+  layer is active then, the hold starts at once. If not, it starts at the end of the wait or at the
+  release, and is dropped if another state ends the condition before either. Nothing else extends a
+  hold, and nothing cuts it short.
+- A block that comes on, or a need that goes off, never brings on a layer that isn't active, either
+  then or later.
 - A change that only starts the waits of inactive layers alters no value until the first wait ends.
   If those layers have no holds, and the change is undone by then, it leaves no trace in the next
   frame.

@@ -45,10 +45,16 @@ fn Presence.press(edit self, hold: Length, now: Duration) {
   if not @defers_hold { @held_until = now + hold }
 }
 
-// A deferred hold counts from the end of the wait, or from now if that's being dropped.
-fn Presence.end_condition(edit self, hold: Length, now: Duration) {
+// A deferred hold counts from the end of the wait. Before then a release is a tap, which is held
+// from now, and any other change drops the press, along with a tap that was undone at its own
+// instant.
+fn Presence.end_condition(edit self, is_release: Bool, hold: Length, now: Duration) {
+  if @defers_hold {
+    is_dropped = @is_waiting(now) and not is_release
+    @held_until = if is_dropped { now } else { min(now, @waits_until) + hold }
+  }
+
   @is_met = false
-  if @defers_hold { @held_until = min(now, @waits_until) + hold }
 }
 
 // `layer` is the one that the target came from, whose timing may be needed when it leaves.
@@ -167,21 +173,30 @@ pub fn Control.set(edit self, state: State, is_on: Bool, now: Duration) {
       }
   }
 
-  // A hold counts from the press, or if it's deferred, from when the wait ended or was dropped.
-  // Nothing else moves the end of it.
+  // A hold counts from the press. If it's deferred, it counts from the end of the wait or from the
+  // release, unless another state drops it first. Nothing else moves the end of it.
   claim every i, presence in @presences {
     presence.held_until
       == if @is_pressed(i, state, old self) and not presence.defers_hold {
         @now + @design.layers[i].hold
       } else if presence.defers_hold and (old @presences)[i].is_met and not presence.is_met {
-        min(@now, presence.waits_until) + @design.layers[i].hold
+        if presence.waits_until <= @now {
+          presence.waits_until + @design.layers[i].hold
+        } else if @design.layers[i].state == state {
+          @now + @design.layers[i].hold
+        } else {
+          @now
+        }
       } else {
         (old @presences)[i].held_until
       }
   }
 
-  // No change cuts a hold short.
-  claim every i, presence in @presences { presence.held_until >= (old @presences)[i].held_until }
+  // No change cuts a hold short. Only another state can drop one, and only before the layer shows.
+  claim every i, presence in @presences {
+    presence.held_until >= (old @presences)[i].held_until
+      or (@design.layers[i].state != state and not (old self).counts(i, @now))
+  }
 
   // A block that comes on, or a need that goes off, never brings a layer on, now or later.
   claim every i, layer in @design.layers {
@@ -216,7 +231,7 @@ pub fn Control.set(edit self, state: State, is_on: Bool, now: Duration) {
     if layer.is_met(@states_on) == presence.is_met { continue }
 
     if presence.is_met {
-      presence.end_condition(layer.hold, @now)
+      presence.end_condition(layer.state == state, layer.hold, @now)
       @just_ended[index] = true
       continue
     }

@@ -7,13 +7,14 @@ import ./values { Value }
 // What a state does to a control. The layer's condition is met while its own state and all that it
 // `needs` are on, and none that it's `blocked_by` is.
 //
-// If turning its own state on meets the condition, the layer stays active for at least `hold`,
-// whatever changes next. That has no default, since a press whose hold was forgotten would lose its
-// brief taps. Give `0ms` to a layer that should let go at once.
+// If turning its own state on meets the condition, the layer stays active for at least `hold`. That
+// has no default, since a press whose hold was forgotten would lose its brief taps. Give `0ms` to a
+// layer that should let go at once.
 //
 // The layer becomes active once its condition has been met for `wait` without a break. A press
-// that has to wait starts its hold when the wait ends or is dropped, so a brief one is still seen.
-// A layer that should skip brief states, such as a spinner, wants a hold of `0ms`.
+// that has to wait starts its hold when the wait ends or it's released, so a tap is still seen. If
+// another state ends the condition first, the press is dropped with its hold. A layer that should
+// skip brief states, such as a spinner, wants a hold of `0ms`.
 pub data Layer<State: Key + Copy + Owned, Property: Key + Copy + Owned> {
   state: State,
   needs: List<State> = [],

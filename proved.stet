@@ -19,7 +19,7 @@ pub fn start(design: Design<Int, Int>, states: [Int], now: Duration) -> Frame<In
 
 // A change of state leaves every value on screen where it was, unless it makes or breaks the
 // condition of a layer that sets the property, and has a timing of 0ms in that direction. A layer
-// that has a wait and a hold may also enter as its condition ends.
+// that has a wait and a hold may also enter as its own state goes off.
 pub fn interrupt(
   edit control: Control<Int, Int>,
   state: Int,
@@ -33,7 +33,10 @@ pub fn interrupt(
       layer.names(state)
         and layer.is_met_by(control.states_on) != layer.is_met_by((old control).states_on)
         and (layer.snaps(property, is_on != layer.blocked_by.has(state))
-          or (layer.wait > 0ms and layer.hold > 0ms and layer.snaps(property, true)))
+          or (layer.state == state
+            and layer.wait > 0ms
+            and layer.hold > 0ms
+            and layer.snaps(property, true)))
     }
   }
 

@@ -186,6 +186,7 @@ type Model {
   met_for: [Int; 3] = [0; 3],
   hold_left: [Int; 3] = [0; 3],
   is_owed_hold: [Bool; 3] = [false; 3],
+  last_ended_by: [Index; 3] = [0; 3],
   movers: List<Mover> = [],
 }
 
@@ -231,8 +232,10 @@ fn Model.start_hold(edit self, layer: Int) {
 
 fn Model.set(edit self, state: Index, is_on: Bool) {
   is_press = is_on and not @is_on[state]
+  was_met = [0, 1, 2].map(layer => @is_met(layer))
   @is_on[state] = is_on
   for layer in 0..3 {
+    if was_met[layer] and not @is_met(layer) { @last_ended_by[layer] = state }
     if is_press and @conditions[layer].state == state and @is_met(layer) {
       if @is_active(layer) { @start_hold(layer) } else { @is_owed_hold[layer] = true }
     }
@@ -242,7 +245,12 @@ fn Model.set(edit self, state: Index, is_on: Bool) {
 // The changes so far at this instant count as one, so only what they've left is looked at.
 fn Model.close_instant(edit self) {
   for layer in 0..3 {
-    if not @is_met(layer) { @met_for[layer] = 0 }
+    if not @is_met(layer) {
+      is_tap = @last_ended_by[layer] == @conditions[layer].state
+      if @met_for[layer] < @plans[layer].wait * 10 and not is_tap { @is_owed_hold[layer] = false }
+      @met_for[layer] = 0
+    }
+
     if @is_owed_hold[layer] and @wait_left(layer) == 0 { @start_hold(layer) }
   }
 }

@@ -188,9 +188,21 @@ test "a press that outlasts its wait and its hold leaves at once" {
   expect_frame(edit button, 1s, :spinner, 50.0, :soon)
 }
 
-test "a press that ends during its wait is still held, from that moment" {
-  (state, is_on) = each((State.loading, false), (State.disabled, true))
-  ended = each(0ms, 80ms, 300ms)
+test "a press that's blocked during its wait is dropped with its hold" {
+  ended = each(0ms, 80ms, 300ms - 1us)
+  var button = pressed_with_hold(150ms)
+  button.set(:disabled, true, ended)
+  expect_frame(edit button, ended, :spinner, 0.0, :settled)
+}
+
+test "a press that's released during its wait, or blocked as it ends, is held from that moment" {
+  (state, is_on, ended) = each(
+    (State.loading, false, 0ms),
+    (State.loading, false, 80ms),
+    (State.loading, false, 300ms),
+    (State.disabled, true, 300ms),
+  )
+
   var button = pressed_with_hold(150ms)
   button.set(state, is_on, ended)
   expect_frame(edit button, ended + 50ms, :spinner, 50.0, :soon)
