@@ -82,6 +82,17 @@ test "two layers with the same condition are refused, in whatever order it's lis
   }
 }
 
+test "two layers with the same condition are only refused if their waits are equal" {
+  waits = [each(0ms, 300ms), each(0ms, 300ms)]
+  (needs, message) = each(
+    (List<State>(), "hovered has two layers"),
+    (List.filled(1, State.checked), "hovered has two layers with the same condition"),
+  )
+
+  pair = waits.map(wait => Layer { ..conditional(:hovered, needs, []), wait })
+  expect refusal(base, pair) == if waits[0] == waits[1] { message } else { "accepted" }
+}
+
 test "two layers are accepted if their own states or either of their lists differ" {
   for other in [
     conditional(:hovered, [], [:checked]),

@@ -245,3 +245,33 @@ test "a control isn't settled during a wait that a hold covers" {
   expect_frame(edit button, 100ms, :spinner, 100.0, :at(400ms))
   expect_frame(edit button, 400ms, :spinner, 100.0, :settled)
 }
+
+// Loading dims it at once, and shows its spinner after 300ms. It goes on at 0ms.
+fn dimming_button() -> Button {
+  dim = layer(:loading, [(:shade, 60.0)], 100ms)
+  spin = Layer { ..layer(:loading, [(:shade, 40.0), (:spinner, 100.0)], 200ms), wait: 300ms }
+  var button = button_of([dim, spin])
+  button.set(:loading, true, 0ms)
+  button
+}
+
+test "a state can do one thing at once and another after a wait" {
+  var button = dimming_button()
+  for (time, shade, spinner, next) in [
+    (100ms, 60.0, 0.0, NextFrame.at(300ms)),
+    (350ms, 50.0, 50.0, NextFrame.soon),
+    (400ms, 40.0, 100.0, NextFrame.settled),
+  ] {
+    expect_frame(edit button, time, :shade, shade, next)
+    expect_frame(edit button, time, :spinner, spinner, next)
+  }
+}
+
+test "a quick save dims its button, and never shows the spinner" {
+  var button = dimming_button()
+  button.set(:loading, false, 80ms)
+  for (time, shade, next) in [(120ms, 84.0, NextFrame.soon), (160ms, 100.0, NextFrame.settled)] {
+    expect_frame(edit button, time, :shade, shade, next)
+    expect button.frame(time).number(:spinner) == 0.0
+  }
+}
