@@ -222,7 +222,7 @@ spec fn Layer.names_each_once(self) -> Bool {
 }
 
 spec fn Layer.duplicates(self, other: Layer<State, Property>) -> Bool {
-  @state == other.state and every state: State {
+  @state == other.state and @wait == other.wait and every state: State {
     @needs.has(state) == other.needs.has(state)
       and @blocked_by.has(state) == other.blocked_by.has(state)
   }

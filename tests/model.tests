@@ -357,6 +357,21 @@ fn compare_with_model(plans: [Plan; 3], conditions: [Condition; 3], steps: [Step
   expect control.frame(model.now).next == :settled
 }
 
+// A design is only refused if two of its layers have the same condition and the same wait.
+fn refuse_or_compare(plans: [Plan; 3], conditions: [Condition; 3], steps: [Step]) {
+  var distinct = Set<(Int, List<Int>, List<Int>, Int)>()
+  for layer, condition in conditions {
+    (needs, blocks) = (condition.states_with(:needed), condition.states_with(:blocking))
+    distinct.add((condition.state, needs, blocks, plans[layer].wait))
+  }
+
+  if distinct.size < 3 {
+    expect design_of(plans, conditions) fails :repeated_state(_) | :repeated_condition(_)
+  } else {
+    compare_with_model(plans, conditions, steps)
+  }
+}
+
 // Few generated designs would have no waits at all, so each one is tried that way too.
 fn with_or_without_waits(take plans: [Plan; 3]) -> [Plan; 3] {
   if each(false, true) {
@@ -381,15 +396,16 @@ test "a control whose layers have conditions agrees with the model" (
   conditions: [Condition; 3],
   steps: List<Step>,
 ) {
-  distinct = Set.of(conditions.map(condition => {
-    (Int(condition.state), condition.states_with(:needed), condition.states_with(:blocking))
-  }))
+  refuse_or_compare(with_or_without_waits(plans), conditions, steps)
+}
 
-  if distinct.size < 3 {
-    expect design_of(plans, conditions) fails :repeated_state(_) | :repeated_condition(_)
-  } else {
-    compare_with_model(with_or_without_waits(plans), conditions, steps)
-  }
+test "layers that share a condition each have their own wait and hold" (
+  plans: [Plan; 3],
+  steps: List<Step>,
+) {
+  shared_condition = Condition { state: 0, roles: [:ignored, :blocking, :ignored] }
+  other = Condition { state: 2, roles: [:ignored; 3] }
+  refuse_or_compare(plans, [shared_condition, other, shared_condition], steps)
 }
 
 // A wait makes the order of changes at one instant matter, and these steps share many instants.
