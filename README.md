@@ -50,7 +50,7 @@ demo/main.stet has a whole frame loop, which prints what it draws.
 
 ## Layers that depend on several states
 A layer may list states that it `needs`, and states that it's `blocked_by`. Both lists are empty if
-they're left out. A state may have several layers, if their conditions differ.
+they're left out. A state may have several layers, if their conditions or their waits differ.
 
 ```stet
 import ui/layers { Control, Design, Layer, Timing }
@@ -101,18 +101,28 @@ fn main() {
 
 ## Layers that wait
 A layer may `wait` before it shows, so that a spinner or a tooltip doesn't flash. The wait is `0ms`
-if it's left out.
+if it's left out. To do one thing at once and another after a wait, give the state two layers whose
+waits differ. Each has its own wait and hold, and they rank in the order of declaration.
 
 ```stet
 import ui/layers { Control, Design, Layer, Timing }
 
 type State = loading
-type Property = spinner
+type Property = shade | spinner
 
 fn main() {
   design = Design<State, Property>.new(
-    [(:spinner, :number(0.0))],
+    [(:shade, :number(100.0)), (:spinner, :number(0.0))],
     [
+      // Loading dims the button at once.
+      Layer {
+        state: :loading,
+        sets: [(:shade, :number(60.0))],
+        enter: Timing(100ms, :linear),
+        leave: Timing(100ms, :linear),
+        hold: 0ms,
+      },
+      // It shows the spinner after 300ms.
       Layer {
         state: :loading,
         sets: [(:spinner, :number(100.0))],
@@ -124,12 +134,13 @@ fn main() {
     ],
   )
 
-  // A quick save never shows its spinner.
+  // A quick save dims the button, and never shows its spinner.
   var button = Control.new(design, 0ms)
   button.set(:loading, true, 0ms)
-  Console.print("{button.frame(0ms).next}")  // This prints "at(300ms)".
-  button.set(:loading, false, 80ms)
-  Console.print("{button.frame(80ms).next}")  // This prints "settled".
+  frame = button.frame(100ms)
+  Console.print("{frame.number(:shade)} {frame.next}")  // This prints "60 at(300ms)".
+  button.set(:loading, false, 150ms)
+  Console.print("{button.frame(250ms).next}")  // This prints "settled".
 
   // A slow one fades it in after 300ms.
   button.set(:loading, true, 1000ms)
@@ -140,7 +151,7 @@ fn main() {
 ## The calls
 | Call | What it does |
 |-|-|
-| `Design.new(base, layers)` | Checks a design, which any number of controls can share. It fails with a `DesignError` if a property is given twice in the base or in a layer, or a layer sets one that has no base value of the same kind. It also fails if a layer names a state twice, counting its own and both lists, or if two layers have the same own state and the same lists, in any order. |
+| `Design.new(base, layers)` | Checks a design, which any number of controls can share. It fails with a `DesignError` if a property is given twice in the base or in a layer, or a layer sets one that has no base value of the same kind. It also fails if a layer names a state twice, counting its own and both lists, or if two layers have the same own state, the same lists, in any order, and the same wait. |
 | `Timing(duration, easing)` | The easing is CSS's `:ease` (the default), `:linear`, `:ease_in`, `:ease_out` or `:ease_in_out`, or `:bezier(Curve { x1, y1, x2, y2 })` with each from 0 to 1, so nothing overshoots. A duration of `0ms` jumps. |
 | `Control.new(design, now, states)` | Makes a control that has already settled in these states, or by default in none. |
 | `control.set(state, is_on, now)` | Turns a state on or off. **Pass in all the changes that you have, and then draw a frame.** A state that no layer names changes nothing. |

@@ -59,7 +59,7 @@ DesignError<State: Shown, Property: Shown> is Shown {
 
 // `base` has each property's value for when no active layer sets it. `layers` go from the lowest
 // priority to the highest, however many states each names. A state may have several layers, if
-// their conditions differ.
+// their conditions or their waits differ.
 pub fn Design.new(
   base: [(Property, Value)],
   layers: [Layer<State, Property>],
@@ -73,7 +73,7 @@ pub fn Design.new(
 
   for index, layer in layers {
     if layer.repeated_name() is some(state) { fail :named_twice(layer.state, state) }
-    if layers[..index].any(lower => lower.has_same_condition(layer)) {
+    if layers[..index].any(lower => lower.has_same_condition_and_wait(layer)) {
       if layer.needs.is_empty() and layer.blocked_by.is_empty() {
         fail :repeated_state(layer.state)
       }
@@ -102,10 +102,11 @@ fn Layer.repeated_name(self) -> State? {
   none
 }
 
-fn Layer.has_same_condition(self, other: Layer<State, Property>) -> Bool {
+fn Layer.has_same_condition_and_wait(self, other: Layer<State, Property>) -> Bool {
   claim result == @duplicates(other)
 
   @state == other.state
+    and @wait == other.wait
     and are_same_states(@needs, other.needs)
     and are_same_states(@blocked_by, other.blocked_by)
 }
