@@ -97,3 +97,66 @@ test "a dropped press doesn't get its hold back when the scroll stops" {
   row.set(:pressed, false, 60ms)
   expect_frame(edit row, 60ms, 0.0, :settled)
 }
+
+// The row waits 300ms. It's tapped from 0ms to 10ms, and so is held until 160ms.
+fn pressed_again(time: Duration) -> Row {
+  var row = pressed_row(Layer { ..highlight(), wait: 300ms })
+  row.set(:pressed, false, 10ms)
+  row.set(:pressed, true, time)
+  row
+}
+
+test "a second press during a hold stays lit until it's released" {
+  var row = pressed_again(100ms)
+  for time in [100ms, 300ms] { expect_frame(edit row, time, 100.0, :settled) }
+  row.set(:pressed, false, 410ms)
+  expect_frame(edit row, 435ms, 50.0, :soon)
+  expect_frame(edit row, 460ms, 0.0, :settled)
+}
+
+test "a second tap during a hold starts the hold again" {
+  var row = pressed_again(100ms)
+  row.set(:pressed, false, 110ms)
+  expect_frame(edit row, 250ms, 100.0, :soon)
+  expect_frame(edit row, 300ms, 0.0, :settled)
+}
+
+test "a second press waits once the hold is over, though the row is still fading out" {
+  var row = pressed_again(160ms)
+  expect_frame(edit row, 185ms, 50.0, :soon)
+  expect_frame(edit row, 210ms, 0.0, :at(460ms))
+}
+
+// The row is held from 100ms to 250ms.
+fn scrolled_during_hold() -> Row {
+  var row = pressed_row(highlight())
+  row.set(:scrolling, true, 160ms)
+  row.set(:scrolling, false, 200ms)
+  row
+}
+
+test "a row that's unblocked during its hold stays lit" {
+  var row = scrolled_during_hold()
+  for time in [200ms, 275ms] { expect_frame(edit row, time, 100.0, :settled) }
+}
+
+test "lifting a block during a hold doesn't start the hold again" {
+  var row = scrolled_during_hold()
+  row.set(:pressed, false, 210ms)
+  expect_frame(edit row, 210ms, 100.0, :at(250ms))
+}
+
+test "a release and a press at one instant only skip the wait if a frame comes between them" {
+  draws_between = each(false, true)
+  var row = pressed_row(highlight())
+  row.set(:pressed, false, 30ms)
+  if draws_between { _ = row.frame(30ms) }
+  row.set(:pressed, true, 30ms)
+  (shade, next) = if draws_between {
+    (100.0, NextFrame.settled)
+  } else {
+    (0.0, NextFrame.at(100ms))
+  }
+
+  expect_frame(edit row, 80ms, shade, next)
+}
