@@ -417,6 +417,16 @@ internal spec fn Control.counts(self, layer: Int, time: Duration) -> Bool {
   @presences.get(layer) is some(presence) and presence.counts_at(time)
 }
 
+// Whether a layer is past its wait, or would be if its condition returned now.
+internal spec fn Control.skips_wait(self, layer: Int) -> Bool {
+  presence = @presences.get(layer) else return false
+  if presence.is_met or @just_ended[layer] {
+    presence.waits_until <= @now
+  } else {
+    @now < presence.held_until
+  }
+}
+
 // Whether a layer's condition has just come to be met, after a break.
 spec fn Control.is_met_afresh(self, layer: Int, before: Control<State, Property>) -> Bool {
   @presences[layer].is_met

@@ -155,6 +155,35 @@ pub fn tap(
   down
 }
 
+// An active layer never lets go while its condition is met. If a frame finds it active, and that
+// instant's changes leave it met, it's active from then on.
+pub fn stay_active(
+  edit control: Control<Int, Int>,
+  changes: [(Int, Bool)],
+  now: Duration,
+) -> Control<Int, Int> {
+  claim every i, layer in control.design.layers {
+    if result.counts(i, result.now) and layer.is_met_by(control.states_on) {
+      every time: Duration {
+        if result.now <= time { control.counts(i, time) }
+      }
+    }
+  }
+
+  _ = control.frame(now)
+  drawn = copy control
+  for (state, is_on) in changes {
+    invariant control.design == drawn.design and control.now == drawn.now
+    invariant every i in 0..control.design.layers.size {
+      if drawn.counts(i, drawn.now) { control.skips_wait(i) }
+    }
+
+    control.set(state, is_on, now)
+  }
+
+  drawn
+}
+
 // From one microsecond to the next, each value only goes where its transition was taking it, unless
 // a layer that sets it ends its hold just then, and leaves in 0ms, or ends its wait and enters in
 // 0ms.
