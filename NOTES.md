@@ -20,7 +20,8 @@ None.
 8. The frame rate never alters an animation, if each change is passed in before any frame for its
    time or later.
 9. A layer only counts while its condition is met and its wait is over, or during a hold that began
-   when it was met. The hold of a press that's released during its wait begins at the release.
+   when it was met. The hold of a press that's released during its wait begins at the release. A
+   condition that returns while the layer is still held has no wait.
 10. A press that comes and goes while every layer that names it is blocked never shows, and asks for
     no frame.
 11. A control is never settled while a layer is waiting.
@@ -29,14 +30,15 @@ None.
     were no such thing as a wait.
 14. A layer that isn't active never becomes active because one of its blocks came on, or one of its
     needs went off.
+15. An active layer never lets go while its condition is met.
 
 ## Other rules
 - A higher layer covers a held one. So if a box is checked while it's still pressed, a higher layer
   for pressed and checked shows until the release.
 - A blocked state counts in other layers' conditions. So a focus ring that's blocked by pressed
   alone goes out while a disabled button is pressed.
-- A layer whose condition returns during its hold waits again, while the hold runs on. If the hold
-  ends first, the layer leaves until the wait is over.
+- A tap's hold only spares the next press its wait once time has moved on, or a frame has been
+  drawn. So a release and a press at one instant leave a waiting layer waiting.
 - Turning on a state that's already on, or off one that's already off, changes nothing. So a key
   that repeats doesn't extend a hold or a wait, or start a hold after a block is lifted.
 - A new press during a hold starts the hold again, even at the instant of the release, if it meets

@@ -198,8 +198,11 @@ so give each item of a long list a control of its own.
   very instant nothing cuts it short. If a block comes on or a need goes off before then, the press
   is dropped with its hold, so a touch that becomes a scroll never lights its row. **If the layer's
   own state goes off during the wait, that's a tap,** and the layer shows from that moment, for its
-  whole hold. A quick save can't be told from a tap, so a spinner wants a hold of `0ms`. A
-  press during an earlier hold starts its own hold at once, and gets no other when its wait ends.
+  whole hold. A quick save can't be told from a tap, so a spinner wants a hold of `0ms`.
+- **Returning during a hold.** A layer whose condition returns while it's still held stays active
+  and doesn't wait, whichever state brought the condition back. A new press starts the hold again,
+  and other states don't. Once the hold is over, the layer waits again, even if it's still fading
+  out.
 - **Stalls.** A hold starts on time, whether or not a frame is drawn. So an app that stalls for the
   hold and the leaving together never shows that press.
 - **Interruption.** A new transition starts from the value for the moment of the change, and not
@@ -230,8 +233,10 @@ so give each item of a long list a control of its own.
 **Waits, holds and blocks**
 - A layer is active while its condition is met and its wait is over, or while its hold lasts, and at
   no other time.
-- A layer's wait starts just when its condition comes to be met after a break. Off and on again is
-  no break, unless time moves on or a frame is drawn between the two.
+- A layer's wait starts just when its condition comes to be met after a break, unless the layer is
+  still held. Off and on again is no break, unless time moves on or a frame is drawn between the two.
+- A layer that a frame finds active stays active if that instant's changes leave its condition met,
+  and until another change ends the condition.
 - While a layer is waiting, no frame says `:settled`, or names a time after the end of the wait.
 - A layer gets a hold just when its own state is turned on and that leaves its condition met. If the
   layer is active then, the hold starts at once. If not, it starts at the end of the wait or at the

@@ -20,28 +20,21 @@ type Presence {
 
 fn Presence.is_waiting(self, now: Duration) -> Bool { @is_met and now < @waits_until }
 
-fn Presence.is_held(self, now: Duration) -> Bool {
-  now < @held_until and not (@is_met and @defers_hold)
-}
+// A hold only matters once the condition has ended, since a layer that's held never has to wait.
+fn Presence.is_held(self, now: Duration) -> Bool { not @is_met and now < @held_until }
 
 fn Presence.is_active(self, now: Duration) -> Bool {
   (@is_met and @waits_until <= now) or @is_held(now)
 }
 
-// Returns when a wait will end, or a layer that's only being held will let go, whichever is first.
+// Returns when a wait will end, or a layer that's only being held will let go.
 fn Presence.deadline(self, now: Duration) -> Duration? {
-  if @is_waiting(now) {
-    if @is_held(now) { min(@held_until, @waits_until) } else { @waits_until }
-  } else if not @is_met and @is_held(now) {
-    @held_until
-  } else {
-    none
-  }
+  if @is_waiting(now) { @waits_until } else if @is_held(now) { @held_until } else { none }
 }
 
 // Starts the hold for a press that has met the condition, unless the layer has yet to show.
 fn Presence.press(edit self, hold: Length, now: Duration) {
-  @defers_hold = not @is_active(now)
+  @defers_hold = @is_waiting(now)
   if not @defers_hold { @held_until = now + hold }
 }
 
@@ -82,6 +75,9 @@ pub type Control<State: Key + Copy + Owned, Property: Key + Copy + Owned> {
       @design.layers[i].wait > 0ms
         and presence.held_until <= presence.waits_until + @design.layers[i].hold
     }
+  }
+  claim every presence in @presences {
+    if @now < presence.waits_until and not presence.defers_hold { presence.held_until <= @now }
   }
   claim every i, presence in @presences {
     presence.is_met == @design.layers[i].is_met_by(@states_on)
@@ -145,11 +141,12 @@ pub fn Control.set(edit self, state: State, is_on: Bool, now: Duration) {
     else => old @states_on
   }
 
-  // A wait starts when a condition comes to be met after a break. Nothing else moves the end of it.
+  // A wait starts when a condition comes to be met after a break, unless the layer is still held.
+  // Nothing else moves the end of it.
   claim every i, layer in @design.layers {
     @presences[i].waits_until
       == if @is_met_afresh(i, old self) {
-        @now + layer.wait
+        if @now < (old @presences)[i].held_until { @now } else { @now + layer.wait }
       } else {
         (old @presences)[i].waits_until
       }
@@ -162,12 +159,11 @@ pub fn Control.set(edit self, state: State, is_on: Bool, now: Duration) {
         or ((old @just_ended)[i] and @now == old @now))
   }
 
-  // A press defers its hold if the layer is waiting, and isn't being held already.
+  // A press defers its hold if the layer is waiting.
   claim every i, presence in @presences {
     @presences[i].defers_hold
       == if @is_pressed(i, state, old self) {
         @now < presence.waits_until
-          and ((old @presences)[i].held_until <= @now or @still_defers(i, old self))
       } else {
         @still_defers(i, old self)
       }
@@ -237,12 +233,12 @@ pub fn Control.set(edit self, state: State, is_on: Bool, now: Duration) {
     }
 
     // A condition that ends and returns at one instant has had no break.
-    presence.is_met = true
     if not @just_ended[index] {
-      presence.waits_until = @now + layer.wait
+      presence.waits_until = if presence.is_held(@now) { @now } else { @now + layer.wait }
       presence.defers_hold = false
     }
 
+    presence.is_met = true
     if layer.state == state { presence.press(layer.hold, @now) }
   }
 }
@@ -406,11 +402,7 @@ spec fn Control.active_at(self, time: Duration) -> [Bool] {
 }
 
 spec fn Presence.counts_at(self, time: Duration) -> Bool {
-  if @is_met {
-    @waits_until <= time or (time < @held_until and not @defers_hold)
-  } else {
-    time < @held_until
-  }
+  if @is_met { @waits_until <= time } else { time < @held_until }
 }
 
 internal spec fn Control.counts(self, layer: Int, time: Duration) -> Bool {
@@ -583,9 +575,7 @@ internal spec fn Control.projected(self, position: Int, time: Duration) -> Value
 }
 
 internal spec fn Control.lets_go_at(self, layer: Int, time: Duration) -> Bool {
-  @presences.get(layer) is some(presence)
-    and presence.held_until == time
-    and (not presence.is_met or time < presence.waits_until)
+  @presences.get(layer) is some(presence) and not presence.is_met and presence.held_until == time
 }
 
 internal spec fn Control.ends_wait_at(self, layer: Int, time: Duration) -> Bool {

@@ -14,7 +14,8 @@ import ./values { Value }
 // The layer becomes active once its condition has been met for `wait` without a break. A press
 // that has to wait starts its hold when the wait ends or it's released, so a tap is still seen. If
 // another state ends the condition first, the press is dropped with its hold. A layer that should
-// skip brief states, such as a spinner, wants a hold of `0ms`.
+// skip brief states, such as a spinner, wants a hold of `0ms`. One whose condition returns while
+// it's still held stays active, and doesn't wait.
 pub data Layer<State: Key + Copy + Owned, Property: Key + Copy + Owned> {
   state: State,
   needs: List<State> = [],

@@ -236,6 +236,7 @@ fn Model.set(edit self, state: Index, is_on: Bool) {
   @is_on[state] = is_on
   for layer in 0..3 {
     if was_met[layer] and not @is_met(layer) { @last_ended_by[layer] = state }
+    if @is_met(layer) and @hold_left[layer] > 0 { @met_for[layer] = @plans[layer].wait * 10 }
     if is_press and @conditions[layer].state == state and @is_met(layer) {
       if @is_active(layer) { @start_hold(layer) } else { @is_owed_hold[layer] = true }
     }
@@ -303,7 +304,7 @@ fn Model.next(self) -> NextFrame {
 
   for wait in 1..=30 {
     for layer, left in @hold_left {
-      lets_go = left == wait and (not @is_met(layer) or @wait_left(layer) > wait)
+      lets_go = left == wait and not @is_met(layer)
       if lets_go or @wait_left(layer) == wait { return :at(@now + wait * 1ms) }
     }
   }

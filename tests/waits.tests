@@ -229,21 +229,11 @@ test "a wait that began when a block was lifted has no hold" {
   expect_frame(edit button, if ended < 300ms { ended } else { 600ms }, :spinner, 0.0, :settled)
 }
 
-test "a new press during a hold starts the hold again, and waits meanwhile" {
-  var button = pressed_with_hold(150ms)
+test "a new press during a hold doesn't wait, whether the hold or the wait is longer" {
+  var button = pressed_with_hold(each(150ms, 500ms))
   button.set(:loading, false, 0ms)
   button.set(:loading, true, 100ms)
-  expect_frame(edit button, 100ms, :spinner, 100.0, :at(250ms))
-  expect_frame(edit button, 400ms, :spinner, 25.0, :soon)
-  expect_frame(edit button, 475ms, :spinner, 100.0, :settled)
-}
-
-test "a control isn't settled during a wait that a hold covers" {
-  var button = pressed_with_hold(500ms)
-  button.set(:loading, false, 0ms)
-  button.set(:loading, true, 100ms)
-  expect_frame(edit button, 100ms, :spinner, 100.0, :at(400ms))
-  expect_frame(edit button, 400ms, :spinner, 100.0, :settled)
+  for time in [100ms, 400ms, 475ms] { expect_frame(edit button, time, :spinner, 100.0, :settled) }
 }
 
 // Loading dims it at once, and shows its spinner after 300ms. It goes on at 0ms.
