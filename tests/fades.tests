@@ -1,0 +1,57 @@
+// A fill that fades to and from a transparent color, whose red, green and blue nobody can see.
+
+import colors
+import layers { Control, Design, Layer, Timing, Value }
+
+type State = selected | hovered
+type Property = fill
+type Item = Control<State, Property>
+
+fn color(css: Str) -> Value { :color(colors.parse(css) else panic("not a color")) }
+
+// It starts selected.
+fn item_of(base: Str, selected: Str, hovered: Str) -> Item {
+  steady = Timing(200ms, :linear)
+  declared = [(State.selected, color(selected)), (State.hovered, color(hovered))].map(
+    ((state, fill)) => {
+      Layer { state, sets: [(Property.fill, fill)], enter: steady, leave: steady, hold: 0ms }
+    }
+  )
+
+  Control.new(Design.new([(Property.fill, color(base))], declared), 0ms, [:selected])
+}
+
+// The hover hasn't quite arrived when it ends, and it returns while the fill is fading out.
+fn hovered_again(base: Str) -> Item {
+  var item = item_of(base, "#143ca0", "#508cff")
+  item.set(:hovered, true, 0ms)
+  item.set(:selected, false, 0ms)
+  item.set(:hovered, false, 198ms)
+  item.set(:hovered, true, 220ms)
+  item
+}
+
+fn expect_settled(edit item: Item, time: Duration, fill: Str) {
+  frame = item.frame(time)
+  expect frame.next == :settled and "{frame.color(:fill)}" == fill
+}
+
+test "a fill that was fading out comes back quickly, whatever its transparent base is" {
+  var item = hovered_again(each("#00000000", "#ffffff00"))
+  expect_settled(edit item, 245ms, "#508cff")
+}
+
+test "every channel counts if the base is only nearly transparent" {
+  var item = hovered_again("#ffffff01")
+  expect item.frame(420ms - 1us).next == :soon
+  expect_settled(edit item, 420ms, "#508cff")
+}
+
+test "a fill that returns to fading out is hurried, whatever its transparent base is" {
+  base = each("#00000000", "#ffffff00")
+  var item = item_of(base, "#143ca0", "#508cff")
+  item.set(:selected, false, 0ms)
+  item.set(:hovered, true, 180ms)
+  item.set(:hovered, false, 182ms)
+  expect_settled(edit item, 210ms, base)
+}
