@@ -1,6 +1,6 @@
 // A fill that fades to and from a transparent color, whose red, green and blue nobody can see.
 
-import colors
+import colors { Color }
 import layers { Control, Design, Layer, Timing, Value }
 
 type State = selected | hovered
@@ -54,4 +54,41 @@ test "a fill that returns to fading out is hurried, whatever its transparent bas
   item.set(:hovered, true, 180ms)
   item.set(:hovered, false, 182ms)
   expect_settled(edit item, 210ms, base)
+}
+
+type Position = Int where 0 <= it <= 2
+type Pause = Int where 0 <= it <= 220
+type Toggle { pause: Pause, state: State }
+
+// One of the three colors is transparent, and has these channels hidden in it.
+fn item_hiding(hidden: [u8; 3], position: Position, others: [[u8; 4]; 3]) -> Item {
+  var fills = others.map(([red, green, blue, alpha]) => {
+    colors.rgb(red, green, blue).with_alpha(max(alpha, 1))
+  })
+
+  fills[position] = colors.rgb(hidden[0], hidden[1], hidden[2]).with_alpha(0)
+  item_of("{fills[0]}", "{fills[1]}", "{fills[2]}")
+}
+
+fn seen_at(take item: Item, time: Duration) -> Color? {
+  fill = item.frame(time).color(:fill)
+  if fill.alpha() > 0 { fill } else { none }
+}
+
+test "the channels that a transparent color hides alter nothing that can be seen" (
+  hidden: [[u8; 3]; 2],
+  others: [[u8; 4]; 3],
+  toggles: List<Toggle>,
+) {
+  position = each(0, 1, 2)
+  var items = hidden.map(channels => item_hiding(channels, position, others))
+  var is_on = [true, false], now = 0ms
+  for toggle in toggles {
+    now += toggle.pause * 1ms
+    is_on[Int(toggle.state)] = not is_on[Int(toggle.state)]
+    for edit item in items { item.set(toggle.state, is_on[Int(toggle.state)], now) }
+    for later in [now, now + 10ms, now + 100ms] {
+      expect seen_at(items[0], later) == seen_at(items[1], later)
+    }
+  }
 }
