@@ -1,7 +1,10 @@
 # Notes
 
 ## Open questions
-None.
+- Should two fully transparent colors count as one target? Today they only do if their hidden
+  channels are equal too, since a settled property has to equal its layer's value exactly. So a fill
+  that's fading to #00000000 starts a new transition if its target becomes #ffffff00, and that isn't
+  a return to #00000000 either. A design that has one transparent color for each property avoids it.
 
 ## What must always hold
 1. Once settled, each property exactly equals the value from the highest layer whose condition is
@@ -14,7 +17,8 @@ None.
    over drops the press. So a press can only go unheld if the designer wrote that it should, by a
    condition or by the hold that every layer has to give.
 5. A value that keeps going the same way is never hurried, and one that turns back midway to its
-   previous target always is. No transition takes longer than its timing.
+   previous target always is. If either of a color's two targets is fully transparent, its way is
+   that of its alpha alone. No transition takes longer than its timing.
 6. An app that draws only when it's asked to misses nothing, and is left alone in the end.
 7. A value stays between where its transition started and its target.
 8. The frame rate never alters an animation, if each change is passed in before any frame for its
@@ -46,5 +50,7 @@ None.
 - A hold that's keeping a layer active asks for a frame when it ends, even if a higher layer hides
   it.
 - A property that's already at its new target stops there.
+- A reversal's share is measured on all of a color's channels, weighted by opacity, even if alpha
+  alone turned it round. One that's at least as far off as the target it gives up takes all the time.
 - Turning round is judged by where a value lies, and not by how it last moved. So if a frame keeps
   apart a state's coming and going at one instant, a value between the two targets has turned round.

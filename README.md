@@ -185,7 +185,7 @@ so give each item of a long list a control of its own.
 - **Turning round.** Each property is judged by itself. A number turns round if it lies between the
   target that it gives up and the one that it returns to, or is at either. A color turns round if
   its red, green, blue and alpha all do, so one that leaves a target and comes straight back always
-  does.
+  does. If either of those targets is fully transparent, alpha alone decides.
 - **Hold.** If turning a layer's own state on leaves its condition met, the layer stays active for
   at least its `hold`. Every layer has to give one, or it doesn't compile. A state that has to be
   seen however brief it is, such as pressed, wants a hold at least as long as its `enter`. One that
@@ -258,7 +258,8 @@ that a frame was drawn at the moment of the change, just before it.
   It keeps the easing, and is only shortened if it turns round to return to its previous target, or
   is already at the new one.
 - A value that keeps going the same way is never hurried. If a number, or any channel of a color, is
-  below both its old target and its new one, or above both, it takes the whole timing.
+  below both its old target and its new one, or above both, it takes the whole timing. If either
+  target is fully transparent, that only covers alpha.
 - A number that turns back to its previous target, from at most 98% of the way to the other, takes
   less than the whole timing. That's for targets within a billion of zero and at least 0.001 apart,
   and timings from 1ms to a year.
@@ -285,6 +286,7 @@ tests:
 - The values along the way: that they follow the easing's curve, and how colors are mixed.
 - How much a reversal is shortened by. For a color, or outside the limits above, that it's shortened
   at all.
+- That the red, green and blue of a property's one transparent color alter nothing that can be seen.
 - That a wait or a blocked state disturbs nothing when other states change meanwhile.
 - The defaults of `:ease` and of no wait, and which `DesignError` a bad design gets.
 - That a layer with no `hold` doesn't compile (test/forgotten_hold.sh).

@@ -105,7 +105,7 @@ internal spec fn Transition.turned_toward(
   shown = @value_at(now)
   if shown == target { return Transition.at_rest(target, now) }
 
-  is_reversal = target == @previous_target and shown.is_between(@target, target)
+  is_reversal = target == @previous_target and shown.is_turning(@target, target)
   Transition {
     from: shown,
     target,

@@ -79,14 +79,17 @@ fn mix_channels(from: u8, to: u8, progress: F64) -> u8 {
 }
 
 // Whether a value that was heading for `given_up` has to turn round to reach `to`. A color does if
-// none of its channels would carry on the same way.
+// none of its channels would carry on the same way. Nobody can see a transparent target's red,
+// green or blue, so then alpha alone decides.
 pub fn turns_round(given_up: Value, to: Value, current: Value) -> Bool {
   require given_up.is_same_kind(to), current.is_same_kind(to)
 
-  claim result == current.is_between(given_up, to)
+  claim result == current.is_turning(given_up, to)
 
   match (current, given_up, to) {
     (:number(x), :number(a), :number(b)) => min(a, b) <= x <= max(a, b)
+    (:color(x), :color(a), :color(b)) if a.alpha() == 0 or b.alpha() == 0 =>
+      channel_turns_round(a.alpha(), b.alpha(), x.alpha())
     (:color(x), :color(a), :color(b)) => channel_turns_round(a.red(), b.red(), x.red())
       and channel_turns_round(a.green(), b.green(), x.green())
       and channel_turns_round(a.blue(), b.blue(), x.blue())
@@ -162,10 +165,22 @@ internal spec fn Value.is_between(self, from: Value, to: Value) -> Bool {
 
 spec fn lies_between(x: Int, a: Int, b: Int) -> Bool { a <= x <= b or b <= x <= a }
 
+// Whether a value lies between its two targets. If either is transparent, only its alpha has to.
+internal spec fn Value.is_turning(self, given_up: Value, to: Value) -> Bool {
+  match (self, given_up, to) {
+    (:color(x), :color(a), :color(b)) if min(a.alpha(), b.alpha()) == 0 =>
+      lies_between(x.alpha(), a.alpha(), b.alpha())
+    else => @is_between(given_up, to)
+  }
+}
+
 // Whether a number, or some channel of a color, has to rise to reach either target, or has to fall.
+// If either is transparent, that channel has to be alpha.
 internal spec fn Value.heads_the_same_way(self, first: Value, second: Value) -> Bool {
   match (self, first, second) {
     (:number(x), :number(a), :number(b)) => (x < a and x < b) or (x > a and x > b)
+    (:color(x), :color(a), :color(b)) if min(a.alpha(), b.alpha()) == 0 =>
+      is_same_way(a.alpha() - x.alpha(), b.alpha() - x.alpha())
     (:color(x), :color(a), :color(b)) => is_same_way(a.red() - x.red(), b.red() - x.red())
       or is_same_way(a.green() - x.green(), b.green() - x.green())
       or is_same_way(a.blue() - x.blue(), b.blue() - x.blue())

@@ -133,9 +133,12 @@ fn distance(from: Channels, to: Channels) -> F64 {
   total
 }
 
-// A value turns round unless some channel is short of both targets, or past both.
+// A value turns round unless some channel is short of both targets, or past both. If either target
+// is transparent, only alpha is looked at.
 fn turns_round(shown: Channels, given_up: Channels, target: Channels) -> Bool {
+  is_fade = [given_up, target].any(channels => channels.get(3) == 0.0)
   for i, channel in shown {
+    if is_fade and i < 3 { continue }
     if (given_up[i] - channel) * (target[i] - channel) > 0.0 { return false }
   }
 
