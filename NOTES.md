@@ -22,7 +22,8 @@
 6. An app that draws only when it's asked to misses nothing, and is left alone in the end.
 7. A value stays between where its transition started and its target.
 8. The frame rate never alters an animation, if each change is passed in before any frame for its
-   time or later.
+   time or later, and no frame comes between two changes at one instant. Any frame between those
+   keeps them apart, whatever its time.
 9. A layer only counts while its condition is met and its wait is over, or during a hold that began
    when it was met. The hold of a press that's released during its wait begins at the release. A
    condition that returns while the layer is still held has no wait.

@@ -207,11 +207,14 @@ so give each item of a long list a control of its own.
   hold and the leaving together never shows that press.
 - **Interruption.** A new transition starts from the value for the moment of the change, and not
   from the last frame's.
-- **One instant.** Changes at one instant count as one, unless a frame between them keeps them
-  apart. But whether a hold starts is judged by their order. So "pressed, then disabled" is held,
-  and "disabled, then pressed" isn't. During a wait, the change that last ended the condition
-  decides, so "released, then scrolling" is a tap, and "scrolling, then released" isn't. Off and on
-  again at one instant is no break in a wait.
+- **One instant.** Changes at one instant count as one. But whether a hold starts is judged by their
+  order. So "pressed, then disabled" is held, and "disabled, then pressed" isn't. During a wait, the
+  change that last ended the condition decides, so "released, then scrolling" is a tap, and
+  "scrolling, then released" isn't. Off and on again at one instant is no break in a wait.
+- **Frame rate.** Frames alter nothing if each change is passed in before any frame for its time or
+  later, and none comes between two changes at one instant. **Any frame between those keeps them
+  apart, whatever its time,** since it may have been shown. So a frame for 199ms, between off and on
+  again at 200ms, restarts a wait.
 - **Time.** A time that's earlier than one that the control has already been given counts as that
   later one, however much earlier it is. So **all of a control's times have to come from one
   clock.** If one is far ahead, whatever was moving finishes at once, and the control's time then
@@ -266,8 +269,8 @@ that a frame was drawn at the moment of the change, just before it.
 
 **Frames**
 - The frame rate changes nothing, if each change is passed in before any frame for its time or
-  later, and no frame comes between two changes at one instant. Even a frame with an earlier time
-  keeps those two apart.
+  later, and no frame comes between two changes at one instant. Any frame between those keeps them
+  apart, whatever its time.
 - A control that's left alone settles, however often it's drawn. That takes at most its design's
   longest wait or hold, and then its longest timing.
 - Nothing changes before the time that `:at` names, or after `:settled`, until the next `set`.

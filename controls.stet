@@ -243,7 +243,8 @@ pub fn Control.set(edit self, state: State, is_on: Bool, now: Duration) {
   }
 }
 
-// Returns every property's value at this time, and when to ask again.
+// Returns every property's value at this time, and when to ask again. Any frame between two changes
+// at one instant keeps them apart, whatever its time.
 pub fn Control.frame(edit self, now: Duration) -> Frame<Property> {
   claim never panics
   claim terminates

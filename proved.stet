@@ -229,7 +229,8 @@ pub fn draw_late(
   (often.frame(now), control.frame(now))
 }
 
-// Nor do earlier frames alter what a change of state does, and so anything that follows it.
+// Nor do earlier frames alter what an instant's first change does, and so anything that follows it.
+// Any frame between two changes at one instant keeps them apart, whatever its time.
 pub fn set_late(
   edit control: Control<Int, Int>,
   times: [Duration],

@@ -66,6 +66,7 @@ test "no change makes a value jump, unless that state sets it by a timing of no 
   }
 }
 
+// No frame is drawn between two changes at one instant, since any there would keep them apart.
 test "the frame rate has no effect on the values" (plans: [Plan; 3], changes: List<Change>) {
   var often = control_of(plans), seldom = control_of(plans), now = 0ms
   for change in changes {

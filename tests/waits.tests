@@ -101,6 +101,20 @@ test "a frame between off and on at one instant makes it a break" {
   expect_frame(edit button, 350ms, :spinner, 0.0, :at(500ms))
 }
 
+test "a frame between off and on at one instant restarts the wait, even if its time is earlier" {
+  drawn = each(none, some(0ms), some(199ms))
+  var button = save_button()
+  button.set(:loading, true, 0ms)
+  button.set(:loading, false, 200ms)
+  if drawn is some(time) { _ = button.frame(time) }
+  button.set(:loading, true, 200ms)
+  if drawn is none {
+    expect_frame(edit button, 350ms, :spinner, 50.0, :soon)
+  } else {
+    expect_frame(edit button, 350ms, :spinner, 0.0, :at(500ms))
+  }
+}
+
 test "turning on a state that's already on doesn't extend its wait" {
   var button = save_button()
   for time in [0ms, 200ms] { button.set(:loading, true, time) }
