@@ -17,8 +17,8 @@
    over drops the press. So a press can only go unheld if the designer wrote that it should, by a
    condition or by the hold that every layer has to give.
 5. A value that keeps going the same way is never hurried, and one that turns back midway to its
-   previous target always is. If either of a color's two targets is fully transparent, its way is
-   that of its alpha alone. No transition takes longer than its timing.
+   previous target always is. If either of a color's two targets is fully transparent, only its
+   alpha can be going the same way. No transition takes longer than its timing.
 6. An app that draws only when it's asked to misses nothing, and is left alone in the end.
 7. A value stays between where its transition started and its target.
 8. The frame rate never alters an animation, if each change is passed in before any frame for its
@@ -52,6 +52,7 @@
   it.
 - A property that's already at its new target stops there.
 - A reversal's share is measured on all of a color's channels, weighted by opacity, even if alpha
-  alone turned it round. One that's at least as far off as the target it gives up takes all the time.
+  alone turned it round. A color that's at least as far off as the target that it gives up isn't
+  midway, and takes the whole timing.
 - Turning round is judged by where a value lies, and not by how it last moved. So if a frame keeps
   apart a state's coming and going at one instant, a value between the two targets has turned round.

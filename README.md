@@ -237,7 +237,8 @@ so give each item of a long list a control of its own.
 - A layer is active while its condition is met and its wait is over, or while its hold lasts, and at
   no other time.
 - A layer's wait starts just when its condition comes to be met after a break, unless the layer is
-  still held. Off and on again is no break, unless time moves on or a frame is drawn between the two.
+  still held. Off and on again is no break, unless time moves on or a frame is drawn between the
+  two.
 - A layer that a frame finds active stays active if that instant's changes leave its condition met,
   and until another change ends the condition.
 - While a layer is waiting, no frame says `:settled`, or names a time after the end of the wait.

@@ -39,8 +39,8 @@ fn Presence.press(edit self, hold: Length, now: Duration) {
 }
 
 // A deferred hold counts from the end of the wait. Before then a release is a tap, which is held
-// from now, and any other change drops the press, along with a tap that was undone at its own
-// instant.
+// from now. Any other change drops the press, and clears the hold that was left if it was released
+// and pressed again at one instant.
 fn Presence.end_condition(edit self, is_release: Bool, hold: Length, now: Duration) {
   if @defers_hold {
     is_dropped = @is_waiting(now) and not is_release

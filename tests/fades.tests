@@ -56,6 +56,16 @@ test "a fill that returns to fading out is hurried, whatever its transparent bas
   expect_settled(edit item, 210ms, base)
 }
 
+test "a fill that's further from its target than transparent is isn't hurried" {
+  var item = item_of("#00000000", "#ffffff", "#000000")
+  item.set(:hovered, true, 0ms)
+  item.set(:selected, false, 0ms)
+  item.set(:hovered, false, 10ms)
+  item.set(:hovered, true, 30ms)
+  expect item.frame(230ms - 1us).next == :soon
+  expect_settled(edit item, 230ms, "#000000")
+}
+
 type Position = Int where 0 <= it <= 2
 type Pause = Int where 0 <= it <= 220
 type Toggle { pause: Pause, state: State }
