@@ -151,10 +151,10 @@ fn main() {
 ## The calls
 | Call | What it does |
 |-|-|
-| `Design.new(base, layers)` | Checks a design, which any number of controls can share. It fails with a `DesignError` if a property is given twice in the base or in a layer, or a layer sets one that has no base value of the same kind. It also fails if a layer names a state twice, counting its own and both lists, or if two layers have the same own state, the same lists, in any order, and the same wait. |
+| `Design.new(base, layers)` | Checks a design, which any number of controls can share. It's made at run time, and can't be a `const`. It fails with a `DesignError` if a property is given twice in the base or in a layer, or a layer sets one that has no base value of the same kind. It also fails if a layer names a state twice, counting its own and both lists, or if two layers have the same own state, the same lists, in any order, and the same wait. |
 | `Timing(duration, easing)` | The easing is CSS's `:ease` (the default), `:linear`, `:ease_in`, `:ease_out` or `:ease_in_out`, or `:bezier(Curve { x1, y1, x2, y2 })` with each from 0 to 1, so nothing overshoots. A duration of `0ms` jumps. |
 | `Control.new(design, now, states)` | Makes a control that has already settled in these states, or by default in none. |
-| `control.set(state, is_on, now)` | Turns a state on or off. **Pass in all the changes that you have, and then draw a frame.** A state that no layer names changes nothing. |
+| `control.set(state, is_on, now)` | Turns a state on or off. **Pass in all the changes that you have, and then draw a frame.** A state that no layer names only moves the control's time. |
 | `control.frame(now)` | Returns the `values`, and `next`, which is `:soon` (at the next refresh), `:at(time)` (when a wait or a hold ends) or `:settled` (not until a state changes). |
 | `frame.number(property)`, `frame.color(property)` | Reads one value. It panics if the design has no such property of that kind. |
 
@@ -175,7 +175,10 @@ so give each item of a long list a control of its own.
   and nor do the states that a control starts in.
 - **Target.** A layer is active while its condition is met and its wait is over, or while its hold
   lasts. Each property takes its value from the highest active layer that sets it. That's the order
-  of declaration alone, however many states a layer names.
+  of declaration alone, however many states a layer names. A layer that sets the target that a
+  property already has changes nothing then, even with a hold or a timing of `0ms`. A higher layer
+  covers a held one, so if a box is checked while it's still pressed, a higher layer for pressed and
+  checked shows until the release.
 - **Timing.** When a property passes from one layer to another, the higher of the two gives the
   timing: its `enter` if it's taking over, and its `leave` if it's letting go, whichever state
   caused that.
@@ -221,6 +224,8 @@ so give each item of a long list a control of its own.
   stands still until the clock catches up. Meanwhile no wait or hold ends, and a new transition
   stays at its start and asks for every frame. To recover sooner, make a new control.
 - **Colors** are mixed in sRGB and weighted by opacity, so a fade from transparent keeps its hue.
+  Two fully transparent colors are different targets if their hidden channels differ, so a property
+  should use just one.
 
 ## What's proved
 **Values**

@@ -123,7 +123,7 @@ pub fn Control.new(
   Control { design, now, states_on, presences, tracks, just_ended }
 }
 
-// Turns a state on or off. A state that no layer names changes nothing.
+// Turns a state on or off. This moves the control's time, even if no layer names the state.
 pub fn Control.set(edit self, state: State, is_on: Bool, now: Duration) {
   claim never panics
   claim terminates
