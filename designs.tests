@@ -1,24 +1,10 @@
-import colors
-
-type State = hovered | pressed | checked | focused
-type Property = width | height
-type Settings = List<(Property, Value)>
-
-fn layer(state: State, sets: Settings) -> Layer<State, Property> {
-  Layer {
-    state,
-    sets,
-    enter: Timing(10ms * (Int(state) + 1)),
-    leave: Timing(1s * (Int(state) + 1)),
-    hold: 0ms,
-  }
-}
+import ./tests/helpers { Property, Settings, State, color, layer }
 
 const base: Settings = [(:width, :number(1.0)), (:height, :number(2.0))]
 
 fn design() -> Design<State, Property> {
-  hovered = layer(:hovered, [(:width, :number(10.0)), (:height, :number(20.0))])
-  Design.new(base, [hovered, layer(:pressed, [(:width, :number(100.0))])])
+  hovered = layer(:hovered, [(:width, :number(10.0)), (:height, :number(20.0))], 10ms, 1s)
+  Design.new(base, [hovered, layer(:pressed, [(:width, :number(100.0))], 20ms, 2s)])
 }
 
 test "each property has its own winner" {
@@ -41,11 +27,13 @@ fn refusal(base_values: Settings, layers: [Layer<State, Property>]) -> Text {
 
 test "a design that's ambiguous or can't be animated is refused" {
   expect refusal(base + base, []) == "width has two base values"
-  expect refusal(base, [layer(:hovered, []), layer(:hovered, [])]) == "hovered has two layers"
-  expect refusal(base, [layer(:pressed, base + base)]) == "pressed sets width twice"
-  expect refusal([], [layer(:pressed, base)]) == "pressed sets width, which has no base value"
+  expect refusal(base, [layer(:hovered, [], 1s, 1s), layer(:hovered, [], 1s, 1s)])
+    == "hovered has two layers"
+  expect refusal(base, [layer(:pressed, base + base, 1s, 1s)]) == "pressed sets width twice"
+  expect refusal([], [layer(:pressed, base, 1s, 1s)])
+    == "pressed sets width, which has no base value"
 
-  expect refusal(base, [layer(:pressed, [(:height, :color(colors.rgb(0, 0, 0)))])])
+  expect refusal(base, [layer(:pressed, [(:height, color("#000000"))], 1s, 1s)])
     == "pressed sets height to another kind of value than its base"
 }
 
@@ -54,7 +42,7 @@ fn conditional(
   needs: List<State>,
   blocked_by: List<State>,
 ) -> Layer<State, Property> {
-  Layer { ..layer(state, []), needs, blocked_by }
+  Layer { ..layer(state, [], 1s, 1s), needs, blocked_by }
 }
 
 test "a layer that names a state twice is refused" {

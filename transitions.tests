@@ -1,4 +1,5 @@
 import colors
+import ./tests/helpers { rgba }
 import ./values { Fraction }
 
 const steady = Timing(100ms, :linear)
@@ -103,8 +104,8 @@ test "a color that comes straight back always turns round" (
   b: [u8; 4],
   progress: Fraction,
 ) {
-  from = Value.color(colors.rgb(a[0], a[1], a[2]).with_alpha(a[3]))
-  to = Value.color(colors.rgb(b[0], b[1], b[2]).with_alpha(b[3]))
+  from = Value.color(rgba(a))
+  to = Value.color(rgba(b))
   expect values.turns_round(to, from, values.mix(from, to, progress))
 }
 

@@ -1,4 +1,4 @@
-fn color(css: Str) -> Value { :color(colors.parse(css) else panic("not a color")) }
+import ./tests/helpers { color, rgba }
 
 expect mix(:number(10.0), :number(20.0), 0.25) == :number(12.5)
 expect mix(color("#000000"), color("#ff8040"), 0.5) == color("#804020")
@@ -18,8 +18,8 @@ test "a mix of numbers stays between its ends" (from: Number, to: Number, progre
 }
 
 test "a mix of colors starts and ends exactly" (a: [u8; 4], b: [u8; 4]) {
-  from = colors.rgb(a[0], a[1], a[2]).with_alpha(a[3])
-  to = colors.rgb(b[0], b[1], b[2]).with_alpha(b[3])
+  from = rgba(a)
+  to = rgba(b)
   expect mix_colors(from, to, 0.0) == from and mix_colors(from, to, 1.0) == to
 }
 

@@ -4,51 +4,22 @@ import colors
 import layers { Control, Curve, Design, Layer, Timing, Value }
 import sim
 import tasks
-
-type State = hovered | focused | pressed | disabled | dragged
-type Property = size | ring | fill
+import ./helpers { Property, State, Widget, control_of, expect_frame, layer }
 
 const blue = colors.rgb(0, 0, 200)
 const gray = colors.rgb(100, 100, 100)
 
-fn design() -> Design<State, Property> {
-  Design.new(
+fn new_button(states: [State] = []) -> Widget {
+  control_of(
     [(:size, :number(0.0)), (:ring, :number(0.0)), (:fill, :color(blue))],
     [
-      Layer {
-        state: :hovered,
-        sets: [(:size, :number(100.0))],
-        enter: Timing(100ms, :linear),
-        leave: Timing(200ms, :linear),
-        hold: 0ms,
-      },
-      Layer {
-        state: :focused,
-        sets: [(:size, :number(100.0)), (:ring, :number(8.0))],
-        enter: Timing(400ms, :linear),
-        leave: Timing(800ms, :linear),
-        hold: 0ms,
-      },
-      Layer {
-        state: :pressed,
-        sets: [(:size, :number(-100.0))],
-        enter: Timing(40ms, :linear),
-        leave: Timing(80ms, :linear),
-        hold: 100ms,
-      },
-      Layer {
-        state: :disabled,
-        sets: [(:size, :number(0.0)), (:fill, :color(gray))],
-        enter: Timing(0ms),
-        leave: Timing(100ms, :linear),
-        hold: 0ms,
-      },
+      layer(:hovered, [(:size, :number(100.0))], 100ms, 200ms),
+      layer(:focused, [(:size, :number(100.0)), (:ring, :number(8.0))], 400ms, 800ms),
+      Layer { ..layer(:pressed, [(:size, :number(-100.0))], 40ms, 80ms), hold: 100ms },
+      layer(:disabled, [(:size, :number(0.0)), (:fill, :color(gray))], 0ms, 100ms),
     ],
+    states,
   )
-}
-
-fn new_button(states: [State] = []) -> Control<State, Property> {
-  Control.new(design(), 0ms, states)
 }
 
 test "a button starts settled in the states that it's given" {
@@ -158,7 +129,7 @@ test "a state with a hold of 0ms lets go at once" {
   expect button.frame(0ms).next == :settled
 }
 
-fn tapped(length: Duration) -> Control<State, Property> {
+fn tapped(length: Duration) -> Widget {
   var button = new_button()
   button.set(:pressed, true, 0ms)
   button.set(:pressed, false, length)
@@ -169,8 +140,7 @@ test "a brief press is held, and needs no frames while it waits" {
   var button = tapped(each(0ms, 5ms))
   expect button.frame(20ms).number(:size) == -50.0
   expect button.frame(40ms).next == :at(100ms)
-  expect button.frame(100ms).number(:size) == -100.0
-  expect button.frame(100ms).next == :soon
+  expect_frame(edit button, 100ms, :size, :number(-100.0), :soon)
   expect button.frame(180ms).next == :settled
 }
 
@@ -189,8 +159,7 @@ test "a second tap is held too, with no flicker between them" {
   again = each(60ms, 100ms)
   button.set(:pressed, true, again)
   button.set(:pressed, false, again + 5ms)
-  frame = button.frame(110ms)
-  expect frame.number(:size) == -100.0 and frame.next == :at(again + 100ms)
+  expect_frame(edit button, 110ms, :size, :number(-100.0), :at(again + 100ms))
 }
 
 test "a release and a press at one instant start the hold again" {
@@ -237,7 +206,9 @@ fn lasting(duration: Duration) -> Timing { Timing(duration) }
 
 fn bent(height: F64) -> Curve { Curve { x1: 0.3, y1: height, x2: 0.6, y2: 1.0 } }
 
-fn held(hold: Duration) -> Layer<State, Property> { Layer { ..design().layers[0], hold } }
+fn held(hold: Duration) -> Layer<State, Property> {
+  Layer { ..layer(:pressed, [], 0ms, 0ms), hold }
+}
 
 test "a bad number, timing, curve or hold panics before it gets into a design" {
   sim.allow_panics(6)

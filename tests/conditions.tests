@@ -1,62 +1,25 @@
 // Layers that need other states, or are blocked by them.
 
-import layers { Control, Design, Layer, Length, NextFrame, Timing }
-
-type State = hovered | pressed | disabled | focused | keyboard | checked
-type Property = scale | opacity | ring | shade
-type Widget = Control<State, Property>
-
-fn layer(
-  state: State,
-  property: Property,
-  value: F64,
-  enter: Length,
-  leave: Length,
-) -> Layer<State, Property> {
-  Layer {
-    state,
-    sets: [(property, :number(value))],
-    enter: Timing(enter, :linear),
-    leave: Timing(leave, :linear),
-    hold: 0ms,
-  }
-}
+import layers { Layer }
+import ./helpers { Property, State, Widget, control_of, expect_frame, expect_settles, layer }
 
 fn new_button(states: [State] = []) -> Widget {
-  design = Design<State, Property>.new(
+  control_of(
     [(:scale, :number(100.0)), (:opacity, :number(100.0))],
     [
-      Layer { ..layer(:hovered, :scale, 110.0, 100ms, 200ms), blocked_by: [:disabled] },
-      Layer { ..layer(:pressed, :scale, 90.0, 50ms, 100ms), blocked_by: [:disabled], hold: 150ms },
-      layer(:disabled, :opacity, 40.0, 60ms, 60ms),
+      Layer {
+        ..layer(:hovered, [(:scale, :number(110.0))], 100ms, 200ms),
+        blocked_by: [:disabled],
+      },
+      Layer {
+        ..layer(:pressed, [(:scale, :number(90.0))], 50ms, 100ms),
+        blocked_by: [:disabled],
+        hold: 150ms,
+      },
+      layer(:disabled, [(:opacity, :number(40.0))], 60ms, 60ms),
     ],
+    states,
   )
-
-  Control.new(design, 0ms, states)
-}
-
-fn expect_moving(edit widget: Widget, time: Duration, property: Property, value: F64) {
-  frame = widget.frame(time)
-  expect frame.number(property).is_near(value, 1e-9)
-  expect frame.next == :soon
-}
-
-fn expect_still(
-  edit widget: Widget,
-  time: Duration,
-  property: Property,
-  value: F64,
-  next: NextFrame,
-) {
-  frame = widget.frame(time)
-  expect frame.number(property) == value
-  expect frame.next == next
-}
-
-// It settles at just this time, and no sooner.
-fn expect_settles(edit widget: Widget, time: Duration, property: Property, value: F64) {
-  expect widget.frame(time - 1us).next == :soon
-  expect_still(edit widget, time, property, value, :settled)
 }
 
 test "a disabled button ignores a hover and a tap, and shows the hover once it's enabled" {
@@ -67,27 +30,27 @@ test "a disabled button ignores a hover and a tap, and shows the hover once it's
     (State.pressed, false, 15ms, 16ms),
   ] {
     button.set(state, is_on, time)
-    expect_still(edit button, drawn, :scale, 100.0, :settled)
-    expect_still(edit button, drawn, :opacity, 40.0, :settled)
+    expect_frame(edit button, drawn, :scale, :number(100.0), :settled)
+    expect_frame(edit button, drawn, :opacity, :number(40.0), :settled)
   }
 
   button.set(:disabled, false, 50ms)
-  expect_moving(edit button, 60ms, :scale, 101.0)
-  expect_moving(edit button, 100ms, :scale, 105.0)
-  expect_settles(edit button, 150ms, :scale, 110.0)
+  expect_frame(edit button, 60ms, :scale, :number(101.0), :soon)
+  expect_frame(edit button, 100ms, :scale, :number(105.0), :soon)
+  expect_settles(edit button, 150ms, :scale, :number(110.0))
 }
 
 test "a layer that's blocked leaves by its own timing, and turns round when the block is lifted" {
   var button = new_button([:hovered])
   button.set(:disabled, true, 0ms)
-  expect_moving(edit button, 30ms, :scale, 108.5)
-  expect_moving(edit button, 30ms, :opacity, 70.0)
+  expect_frame(edit button, 30ms, :scale, :number(108.5), :soon)
+  expect_frame(edit button, 30ms, :opacity, :number(70.0), :soon)
 
   button.set(:disabled, false, 100ms)
-  expect_moving(edit button, 100ms, :scale, 105.0)
-  expect_moving(edit button, 125ms, :scale, 107.5)
-  expect_moving(edit button, 150ms, :scale, 110.0)
-  expect_settles(edit button, 160ms, :opacity, 100.0)
+  expect_frame(edit button, 100ms, :scale, :number(105.0), :soon)
+  expect_frame(edit button, 125ms, :scale, :number(107.5), :soon)
+  expect_frame(edit button, 150ms, :scale, :number(110.0), :soon)
+  expect_settles(edit button, 160ms, :opacity, :number(100.0))
 }
 
 test "a tap that disables its own button is seen in full" {
@@ -95,10 +58,10 @@ test "a tap that disables its own button is seen in full" {
   button.set(:pressed, true, 0ms)
   button.set(:pressed, false, 0ms)
   button.set(:disabled, true, 0ms)
-  expect_moving(edit button, 25ms, :scale, 95.0)
-  expect_still(edit button, 60ms, :scale, 90.0, :at(150ms))
-  expect_moving(edit button, 200ms, :scale, 95.0)
-  expect_settles(edit button, 250ms, :scale, 100.0)
+  expect_frame(edit button, 25ms, :scale, :number(95.0), :soon)
+  expect_frame(edit button, 60ms, :scale, :number(90.0), :at(150ms))
+  expect_frame(edit button, 200ms, :scale, :number(95.0), :soon)
+  expect_settles(edit button, 250ms, :scale, :number(100.0))
 }
 
 test "a tap just after the button is disabled isn't seen, even at the same instant" {
@@ -107,21 +70,21 @@ test "a tap just after the button is disabled isn't seen, even at the same insta
   button.set(:pressed, true, 0ms)
   button.set(:pressed, false, 0ms)
   for time in [0ms, 25ms, 59ms] { expect button.frame(time).number(:scale) == 100.0 }
-  expect_settles(edit button, 60ms, :scale, 100.0)
+  expect_settles(edit button, 60ms, :scale, :number(100.0))
 }
 
 test "a hold asks for a frame while its state is still on, and lifting a block starts no hold" {
   var button = new_button()
   button.set(:pressed, true, 0ms)
   button.set(:disabled, true, 20ms)
-  expect_still(edit button, 80ms, :scale, 90.0, :at(150ms))
-  expect_settles(edit button, 250ms, :scale, 100.0)
+  expect_frame(edit button, 80ms, :scale, :number(90.0), :at(150ms))
+  expect_settles(edit button, 250ms, :scale, :number(100.0))
 
   button.set(:disabled, false, 300ms)
   button.set(:pressed, false, 320ms)
-  expect_moving(edit button, 320ms, :scale, 96.0)
-  expect_moving(edit button, 340ms, :scale, 98.0)
-  expect_settles(edit button, 360ms, :scale, 100.0)
+  expect_frame(edit button, 320ms, :scale, :number(96.0), :soon)
+  expect_frame(edit button, 340ms, :scale, :number(98.0), :soon)
+  expect_settles(edit button, 360ms, :scale, :number(100.0))
 }
 
 test "a blocked press doesn't extend an earlier hold, even if the block is lifted at once" {
@@ -132,7 +95,7 @@ test "a blocked press doesn't extend an earlier hold, even if the block is lifte
   button.set(:pressed, true, 100ms)
   button.set(:disabled, false, 100ms)
   button.set(:pressed, false, 110ms)
-  expect_still(edit button, 110ms, :scale, 90.0, :at(150ms))
+  expect_frame(edit button, 110ms, :scale, :number(90.0), :at(150ms))
 }
 
 test "a key that repeats after a block is lifted starts no hold" {
@@ -141,7 +104,7 @@ test "a key that repeats after a block is lifted starts no hold" {
   button.set(:disabled, false, 10ms)
   button.set(:pressed, true, 20ms)
   button.set(:pressed, false, 60ms)
-  expect_settles(edit button, 160ms, :scale, 100.0)
+  expect_settles(edit button, 160ms, :scale, :number(100.0))
 }
 
 fn new_ring(
@@ -149,35 +112,35 @@ fn new_ring(
   others: [Layer<State, Property>],
   states: [State],
 ) -> Widget {
-  design =
-    Design<State, Property>.new([(:ring, :number(0.0)), (:scale, :number(100.0))], [ring] + others)
-  Control.new(design, 0ms, states)
+  control_of([(:ring, :number(0.0)), (:scale, :number(100.0))], [ring] + others, states)
 }
 
-fn focus_ring() -> Layer<State, Property> { layer(:focused, :ring, 4.0, 100ms, 100ms) }
+fn focus_ring() -> Layer<State, Property> { layer(:focused, [(:ring, :number(4.0))], 100ms, 100ms) }
 
 test "a layer can need a state that has no layer" {
   var field = new_ring(Layer { ..focus_ring(), needs: [:keyboard] }, [], [])
   field.set(:focused, true, 0ms)
-  for time in [0ms, 50ms] { expect_still(edit field, time, :ring, 0.0, :settled) }
+  for time in [0ms, 50ms] {
+    expect_frame(edit field, time, :ring, :number(0.0), :settled)
+  }
 
   field.set(:keyboard, true, 100ms)
-  expect_moving(edit field, 150ms, :ring, 2.0)
-  expect_settles(edit field, 200ms, :ring, 4.0)
+  expect_frame(edit field, 150ms, :ring, :number(2.0), :soon)
+  expect_settles(edit field, 200ms, :ring, :number(4.0))
 }
 
 test "starting states count toward a condition, and aren't held" {
   ring = Layer { ..focus_ring(), needs: [:keyboard], hold: each(0ms, 1s) }
   var field = new_ring(ring, [], [:keyboard, :focused, :keyboard])
-  expect_still(edit field, 0ms, :ring, 4.0, :settled)
+  expect_frame(edit field, 0ms, :ring, :number(4.0), :settled)
 
   // It was given twice, but only has to be turned off once.
   field.set(:keyboard, false, 0ms)
-  expect_settles(edit field, 100ms, :ring, 0.0)
+  expect_settles(edit field, 100ms, :ring, :number(0.0))
 }
 
 test "a condition doesn't look at a hold" {
-  pressed = Layer { ..layer(:pressed, :scale, 90.0, 0ms, 0ms), hold: 1s }
+  pressed = Layer { ..layer(:pressed, [(:scale, :number(90.0))], 0ms, 0ms), hold: 1s }
   var needy = new_ring(Layer { ..focus_ring(), needs: [:pressed] }, [pressed], [:focused])
   var shy = new_ring(Layer { ..focus_ring(), blocked_by: [:pressed] }, [pressed], [:focused])
   for is_on in [true, false] {
@@ -185,43 +148,54 @@ test "a condition doesn't look at a hold" {
     shy.set(:pressed, is_on, 0ms)
   }
 
-  expect_still(edit needy, 500ms, :ring, 0.0, :at(1s))
-  expect_still(edit shy, 500ms, :ring, 4.0, :at(1s))
+  expect_frame(edit needy, 500ms, :ring, :number(0.0), :at(1s))
+  expect_frame(edit shy, 500ms, :ring, :number(4.0), :at(1s))
 }
 
 test "a press whose own layer is blocked still counts in another layer's condition" {
-  pressed = Layer { ..layer(:pressed, :scale, 90.0, 0ms, 0ms), blocked_by: [:disabled] }
+  pressed = Layer {
+    ..layer(:pressed, [(:scale, :number(90.0))], 0ms, 0ms),
+    blocked_by: [:disabled],
+  }
+
   ring = Layer { ..focus_ring(), blocked_by: [:pressed] }
   var button = new_ring(ring, [pressed], [:focused, :disabled])
   button.set(:pressed, true, 0ms)
-  expect_settles(edit button, 100ms, :ring, 0.0)
+  expect_settles(edit button, 100ms, :ring, :number(0.0))
   expect button.frame(100ms).number(:scale) == 100.0
 }
 
 fn new_checkbox(states: [State] = []) -> Widget {
-  design = Design<State, Property>.new(
+  control_of(
     [(:shade, :number(0.0))],
     [
-      layer(:hovered, :shade, 10.0, 100ms, 100ms),
-      layer(:checked, :shade, 50.0, 200ms, 200ms),
-      Layer { ..layer(:hovered, :shade, 60.0, 40ms, 80ms), needs: [:checked] },
-      Layer { ..layer(:pressed, :shade, 20.0, 20ms, 60ms), blocked_by: [:checked], hold: 100ms },
-      Layer { ..layer(:pressed, :shade, 80.0, 20ms, 60ms), needs: [:checked], hold: 100ms },
+      layer(:hovered, [(:shade, :number(10.0))], 100ms, 100ms),
+      layer(:checked, [(:shade, :number(50.0))], 200ms, 200ms),
+      Layer { ..layer(:hovered, [(:shade, :number(60.0))], 40ms, 80ms), needs: [:checked] },
+      Layer {
+        ..layer(:pressed, [(:shade, :number(20.0))], 20ms, 60ms),
+        blocked_by: [:checked],
+        hold: 100ms,
+      },
+      Layer {
+        ..layer(:pressed, [(:shade, :number(80.0))], 20ms, 60ms),
+        needs: [:checked],
+        hold: 100ms,
+      },
     ],
+    states,
   )
-
-  Control.new(design, 0ms, states)
 }
 
 test "a combined layer enters and leaves by its own timings, whichever state changed" {
   var checkbox = new_checkbox([:hovered])
   checkbox.set(:checked, true, 0ms)
-  expect_moving(edit checkbox, 20ms, :shade, 35.0)
-  expect_settles(edit checkbox, 40ms, :shade, 60.0)
+  expect_frame(edit checkbox, 20ms, :shade, :number(35.0), :soon)
+  expect_settles(edit checkbox, 40ms, :shade, :number(60.0))
 
   checkbox.set(:hovered, false, 100ms)
-  expect_moving(edit checkbox, 140ms, :shade, 55.0)
-  expect_settles(edit checkbox, 180ms, :shade, 50.0)
+  expect_frame(edit checkbox, 140ms, :shade, :number(55.0), :soon)
+  expect_settles(edit checkbox, 180ms, :shade, :number(50.0))
 }
 
 test "a tap that checks its own box is seen in the look that it began with" {
@@ -232,20 +206,20 @@ test "a tap that checks its own box is seen in the look that it began with" {
   if is_checked_first { checkbox.set(:checked, true, 5ms) }
   checkbox.set(:pressed, false, 5ms)
   checkbox.set(:checked, true, 5ms)
-  expect_moving(edit checkbox, 10ms, :shade, 10.0)
-  expect_still(edit checkbox, 20ms, :shade, 20.0, :at(100ms))
-  expect_moving(edit checkbox, 130ms, :shade, 35.0)
-  expect_settles(edit checkbox, 160ms, :shade, 50.0)
+  expect_frame(edit checkbox, 10ms, :shade, :number(10.0), :soon)
+  expect_frame(edit checkbox, 20ms, :shade, :number(20.0), :at(100ms))
+  expect_frame(edit checkbox, 130ms, :shade, :number(35.0), :soon)
+  expect_settles(edit checkbox, 160ms, :shade, :number(50.0))
 }
 
 test "a box that's checked while it's still pressed shows the higher layer until the release" {
   var checkbox = new_checkbox()
   checkbox.set(:pressed, true, 0ms)
   checkbox.set(:checked, true, 5ms)
-  expect_still(edit checkbox, 25ms, :shade, 80.0, :at(100ms))
+  expect_frame(edit checkbox, 25ms, :shade, :number(80.0), :at(100ms))
 
   checkbox.set(:pressed, false, 30ms)
-  expect_still(edit checkbox, 90ms, :shade, 20.0, :at(100ms))
+  expect_frame(edit checkbox, 90ms, :shade, :number(20.0), :at(100ms))
 }
 
 test "each of a state's layers has its own hold" {
@@ -256,13 +230,14 @@ test "each of a state's layers has its own hold" {
     checkbox.set(:checked, time > 0ms, time + 5ms)
   }
 
-  expect_still(edit checkbox, 80ms, :shade, 80.0, :at(100ms))
-  expect_still(edit checkbox, 160ms, :shade, 20.0, :at(170ms))
-  expect_settles(edit checkbox, 230ms, :shade, 50.0)
+  expect_frame(edit checkbox, 80ms, :shade, :number(80.0), :at(100ms))
+  expect_frame(edit checkbox, 160ms, :shade, :number(20.0), :at(170ms))
+  expect_settles(edit checkbox, 230ms, :shade, :number(50.0))
 }
 
 test "a layer that names more states doesn't outrank one that's declared later" {
   combined = Layer { ..focus_ring(), needs: [:keyboard] }
-  var field = new_ring(combined, [layer(:focused, :ring, 1.0, 0ms, 0ms)], [:focused, :keyboard])
-  expect_still(edit field, 0ms, :ring, 1.0, :settled)
+  var field =
+    new_ring(combined, [layer(:focused, [(:ring, :number(1.0))], 0ms, 0ms)], [:focused, :keyboard])
+  expect_frame(edit field, 0ms, :ring, :number(1.0), :settled)
 }

@@ -1,7 +1,7 @@
 // Compares controls of generated designs with a model that moves one millisecond at a time.
 
-import colors
 import layers { Control, Curve, Design, Easing, Frame, Layer, NextFrame, Timing, Value }
+import ./helpers { rgba }
 
 // There are few of everything, so that states overlap and targets often coincide.
 type Index = Int where 0 <= it <= 2
@@ -60,7 +60,7 @@ fn value_of(channels: Channels) -> Value {
   if channels is [number] { return :number(number) }
 
   bytes = channels.map(channel => u8(channel.to_int() else panic("not a channel")))
-  :color(colors.rgb(bytes[0], bytes[1], bytes[2]).with_alpha(bytes[3]))
+  :color(rgba([bytes[0], bytes[1], bytes[2], bytes[3]]))
 }
 
 fn channels_in(frame: Frame<Int>, property: Int) -> Channels {

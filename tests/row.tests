@@ -1,42 +1,30 @@
 // A list row whose highlight waits, so that a touch which becomes a scroll won't light it.
 
-import layers { Control, Design, Layer, NextFrame, Timing }
-
-type State = pressed | scrolling | hovered
-type Property = shade
-type Row = Control<State, Property>
+import layers { Layer, NextFrame }
+import ./helpers { Property, State, Widget, control_of, expect_frame, layer }
 
 fn highlight() -> Layer<State, Property> {
   Layer {
-    state: :pressed,
+    ..layer(:pressed, [(:shade, :number(100.0))], 50ms, 50ms),
     blocked_by: [:scrolling],
-    sets: [(:shade, :number(100.0))],
-    enter: Timing(50ms, :linear),
-    leave: Timing(50ms, :linear),
     hold: 150ms,
     wait: 100ms,
   }
 }
 
 // The row is pressed at 0ms.
-fn pressed_row(layer: Layer<State, Property>, states: [State] = []) -> Row {
-  var row = Control.new(Design<State, Property>.new([(:shade, :number(0.0))], [layer]), 0ms, states)
+fn pressed_row(pressed: Layer<State, Property>, states: [State] = []) -> Widget {
+  var row = control_of([(:shade, :number(0.0))], [pressed], states)
   row.set(:pressed, true, 0ms)
   row
 }
 
-fn expect_frame(edit row: Row, time: Duration, shade: F64, next: NextFrame) {
-  frame = row.frame(time)
-  expect frame.number(:shade) == shade
-  expect frame.next == next
-}
-
 // The highlight enters at this time, and stays for the whole of its hold.
-fn expect_held_from(edit row: Row, start: Duration) {
-  expect_frame(edit row, start + 25ms, 50.0, :soon)
-  expect_frame(edit row, start + 50ms, 100.0, :at(start + 150ms))
-  expect_frame(edit row, start + 150ms, 100.0, :soon)
-  expect_frame(edit row, start + 200ms, 0.0, :settled)
+fn expect_held_from(edit row: Widget, start: Duration) {
+  expect_frame(edit row, start + 25ms, :shade, :number(50.0), :soon)
+  expect_frame(edit row, start + 50ms, :shade, :number(100.0), :at(start + 150ms))
+  expect_frame(edit row, start + 150ms, :shade, :number(100.0), :soon)
+  expect_frame(edit row, start + 200ms, :shade, :number(0.0), :settled)
 }
 
 test "a touch that becomes a scroll never lights the row" {
@@ -46,13 +34,13 @@ test "a touch that becomes a scroll never lights the row" {
   }
 
   row.set(:scrolling, true, 40ms)
-  for time in [40ms, 90ms] { expect_frame(edit row, time, 0.0, :settled) }
+  for time in [40ms, 90ms] { expect_frame(edit row, time, :shade, :number(0.0), :settled) }
 }
 
 test "a need that goes off during the wait drops the press too" {
   var row = pressed_row(Layer { ..highlight(), needs: [:hovered], blocked_by: [] }, [:hovered])
   row.set(:hovered, false, 40ms)
-  for time in [40ms, 90ms] { expect_frame(edit row, time, 0.0, :settled) }
+  for time in [40ms, 90ms] { expect_frame(edit row, time, :shade, :number(0.0), :settled) }
 }
 
 test "a scroll that starts just as the wait ends doesn't cut the hold short" {
@@ -78,7 +66,7 @@ test "a scroll and then a release at one instant is no tap" {
 
   row.set(:scrolling, true, 30ms)
   row.set(:pressed, false, 30ms)
-  expect_frame(edit row, 30ms, 0.0, :settled)
+  expect_frame(edit row, 30ms, :shade, :number(0.0), :settled)
 }
 
 test "a scroll that comes and goes at one instant doesn't lose a tap" {
@@ -93,13 +81,13 @@ test "a dropped press doesn't get its hold back when the scroll stops" {
   var row = pressed_row(highlight())
   row.set(:scrolling, true, 40ms)
   row.set(:scrolling, false, 50ms)
-  expect_frame(edit row, 50ms, 0.0, :at(150ms))
+  expect_frame(edit row, 50ms, :shade, :number(0.0), :at(150ms))
   row.set(:pressed, false, 60ms)
-  expect_frame(edit row, 60ms, 0.0, :settled)
+  expect_frame(edit row, 60ms, :shade, :number(0.0), :settled)
 }
 
 // The row waits 300ms. It's tapped from 0ms to 10ms, and so is held until 160ms.
-fn pressed_again(time: Duration) -> Row {
+fn pressed_again(time: Duration) -> Widget {
   var row = pressed_row(Layer { ..highlight(), wait: 300ms })
   row.set(:pressed, false, 10ms)
   row.set(:pressed, true, time)
@@ -108,27 +96,30 @@ fn pressed_again(time: Duration) -> Row {
 
 test "a second press during a hold stays lit until it's released" {
   var row = pressed_again(100ms)
-  for time in [100ms, 300ms] { expect_frame(edit row, time, 100.0, :settled) }
+  for time in [100ms, 300ms] {
+    expect_frame(edit row, time, :shade, :number(100.0), :settled)
+  }
+
   row.set(:pressed, false, 410ms)
-  expect_frame(edit row, 435ms, 50.0, :soon)
-  expect_frame(edit row, 460ms, 0.0, :settled)
+  expect_frame(edit row, 435ms, :shade, :number(50.0), :soon)
+  expect_frame(edit row, 460ms, :shade, :number(0.0), :settled)
 }
 
 test "a second tap during a hold starts the hold again" {
   var row = pressed_again(100ms)
   row.set(:pressed, false, 110ms)
-  expect_frame(edit row, 250ms, 100.0, :soon)
-  expect_frame(edit row, 300ms, 0.0, :settled)
+  expect_frame(edit row, 250ms, :shade, :number(100.0), :soon)
+  expect_frame(edit row, 300ms, :shade, :number(0.0), :settled)
 }
 
 test "a second press waits once the hold is over, though the row is still fading out" {
   var row = pressed_again(160ms)
-  expect_frame(edit row, 185ms, 50.0, :soon)
-  expect_frame(edit row, 210ms, 0.0, :at(460ms))
+  expect_frame(edit row, 185ms, :shade, :number(50.0), :soon)
+  expect_frame(edit row, 210ms, :shade, :number(0.0), :at(460ms))
 }
 
 // The row is held from 100ms to 250ms.
-fn scrolled_during_hold() -> Row {
+fn scrolled_during_hold() -> Widget {
   var row = pressed_row(highlight())
   row.set(:scrolling, true, 160ms)
   row.set(:scrolling, false, 200ms)
@@ -137,13 +128,15 @@ fn scrolled_during_hold() -> Row {
 
 test "a row that's unblocked during its hold stays lit" {
   var row = scrolled_during_hold()
-  for time in [200ms, 275ms] { expect_frame(edit row, time, 100.0, :settled) }
+  for time in [200ms, 275ms] {
+    expect_frame(edit row, time, :shade, :number(100.0), :settled)
+  }
 }
 
 test "lifting a block during a hold doesn't start the hold again" {
   var row = scrolled_during_hold()
   row.set(:pressed, false, 210ms)
-  expect_frame(edit row, 210ms, 100.0, :at(250ms))
+  expect_frame(edit row, 210ms, :shade, :number(100.0), :at(250ms))
 }
 
 test "a release and a press at one instant only skip the wait if a frame comes between them" {
@@ -158,5 +151,5 @@ test "a release and a press at one instant only skip the wait if a frame comes b
     (0.0, NextFrame.at(100ms))
   }
 
-  expect_frame(edit row, 80ms, shade, next)
+  expect_frame(edit row, 80ms, :shade, :number(shade), next)
 }

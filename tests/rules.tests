@@ -1,7 +1,7 @@
 // The rules that need no model, tried on colors, curves, and numbers and times of any size.
 
-import colors
 import layers { Control, Design, Frame, Layer, Length, Number, Timing, Value }
+import ./helpers { rgba }
 
 type State = low | middle | high
 type Property = size | fill
@@ -17,16 +17,12 @@ type Plan {
 
 type Change { wait: Duration, state: State, is_on: Bool }
 
-fn color(bytes: [u8; 4]) -> Value {
-  :color(colors.rgb(bytes[0], bytes[1], bytes[2]).with_alpha(bytes[3]))
-}
-
 fn control_of(plans: [Plan; 3]) -> Control<State, Property> {
   declared = State.all.map(state => {
     plan = plans[Int(state)]
     var sets = List<(Property, Value)>()
     if plan.size is some(size) { sets.push((:size, :number(size))) }
-    if plan.fill is some(fill) { sets.push((:fill, color(fill))) }
+    if plan.fill is some(fill) { sets.push((:fill, :color(rgba(fill)))) }
     Layer {
       state,
       sets,
@@ -37,7 +33,7 @@ fn control_of(plans: [Plan; 3]) -> Control<State, Property> {
     }
   })
 
-  design = Design.new([(:size, :number(1.0)), (:fill, color([0; 4]))], declared) catch _ {
+  design = Design.new([(:size, :number(1.0)), (:fill, :color(rgba([0; 4])))], declared) catch _ {
     panic("the design is sound")
   }
 
@@ -115,13 +111,14 @@ test "a reversal retraces the way that it came" (
   steady = Timing(1s, :linear)
   layer = Layer<State, Property> {
     state: :low,
-    sets: [(:size, :number(sizes[1])), (:fill, color(fills[1]))],
+    sets: [(:size, :number(sizes[1])), (:fill, :color(rgba(fills[1])))],
     enter: steady,
     leave: steady,
     hold: 0ms,
   }
 
-  design = Design.new([(:size, :number(sizes[0])), (Property.fill, color(fills[0]))], [layer])
+  design =
+    Design.new([(:size, :number(sizes[0])), (Property.fill, :color(rgba(fills[0])))], [layer])
   (passed, turned) = (min(times[0], times[1]) * 1ms, max(times[0], times[1]) * 1ms)
 
   var control = Control.new(design, 0ms)
@@ -149,7 +146,7 @@ test "only a value that's seen to turn round is hurried, and it always is" (
   waits: [Midway; 2],
 ) {
   settings = shades.map(shade => {
-    gray = color([u8(shade), u8(shade), u8(shade), 255])
+    gray = Value.color(rgba([u8(shade), u8(shade), u8(shade), 255]))
     sets: List<(Property, Value)> = [(:size, :number(F64(shade))), (:fill, gray)]
     sets
   })

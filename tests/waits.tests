@@ -1,67 +1,43 @@
 // Layers that wait before they show.
 
-import layers { Control, Design, Layer, Length, NextFrame, Timing }
-
-type State = hovered | focused | loading | disabled
-type Property = shade | tip | spinner
-type Button = Control<State, Property>
-
-fn layer(state: State, sets: [(Property, F64)], leave: Length) -> Layer<State, Property> {
-  Layer {
-    state,
-    sets: sets.map(((property, number)) => (property, :number(number))),
-    enter: Timing(100ms, :linear),
-    leave: Timing(leave, :linear),
-    hold: 0ms,
-  }
-}
+import layers { Layer, Length, NextFrame }
+import ./helpers { Property, State, Widget, control_of, expect_frame, layer }
 
 fn loading_layer() -> Layer<State, Property> {
   Layer {
-    ..layer(:loading, [(:spinner, 100.0), (:shade, 60.0)], 200ms),
+    ..layer(:loading, [(:spinner, :number(100.0)), (:shade, :number(60.0))], 100ms, 200ms),
     blocked_by: [:disabled],
     wait: 300ms,
   }
 }
 
-fn button_of(declared: [Layer<State, Property>], states: [State] = []) -> Button {
-  design = Design<State, Property>.new(
+fn button_of(declared: [Layer<State, Property>], states: [State] = []) -> Widget {
+  control_of(
     [(:shade, :number(100.0)), (:tip, :number(0.0)), (:spinner, :number(0.0))],
     declared,
+    states,
   )
-
-  Control.new(design, 0ms, states)
 }
 
-fn save_button(states: [State] = []) -> Button {
-  hovered = layer(:hovered, [(:shade, 120.0)], 100ms)
-  focused = Layer { ..layer(:focused, [(:tip, 100.0)], 100ms), wait: 500ms }
+fn save_button(states: [State] = []) -> Widget {
+  hovered = layer(:hovered, [(:shade, :number(120.0))], 100ms, 100ms)
+  focused = Layer { ..layer(:focused, [(:tip, :number(100.0))], 100ms, 100ms), wait: 500ms }
   button_of([hovered, focused, loading_layer()], states)
-}
-
-fn expect_frame(
-  edit button: Button,
-  time: Duration,
-  property: Property,
-  value: F64,
-  next: NextFrame,
-) {
-  frame = button.frame(time)
-  expect frame.next == next
-  expect frame.number(property).is_near(value, if next == :soon { 1e-9 } else { 0.0 })
 }
 
 test "a layer enters when its wait ends, however late the first frame is" {
   var button = save_button()
   button.set(:loading, true, 0ms)
   if each(false, true) {
-    for time in [0ms, 299ms] { expect_frame(edit button, time, :spinner, 0.0, :at(300ms)) }
+    for time in [0ms, 299ms] {
+      expect_frame(edit button, time, :spinner, :number(0.0), :at(300ms))
+    }
   }
 
-  expect_frame(edit button, 350ms, :spinner, 50.0, :soon)
-  expect_frame(edit button, 350ms, :shade, 80.0, :soon)
-  expect_frame(edit button, 400ms, :spinner, 100.0, :settled)
-  expect_frame(edit button, 400ms, :shade, 60.0, :settled)
+  expect_frame(edit button, 350ms, :spinner, :number(50.0), :soon)
+  expect_frame(edit button, 350ms, :shade, :number(80.0), :soon)
+  expect_frame(edit button, 400ms, :spinner, :number(100.0), :settled)
+  expect_frame(edit button, 400ms, :shade, :number(60.0), :settled)
 }
 
 test "a condition that doesn't outlast the wait is never seen" {
@@ -78,8 +54,8 @@ test "a wait starts afresh after a break" {
   button.set(:loading, true, 0ms)
   button.set(:loading, false, 200ms)
   button.set(:loading, true, 250ms)
-  expect_frame(edit button, 250ms, :spinner, 0.0, :at(550ms))
-  expect_frame(edit button, 600ms, :spinner, 50.0, :soon)
+  expect_frame(edit button, 250ms, :spinner, :number(0.0), :at(550ms))
+  expect_frame(edit button, 600ms, :spinner, :number(50.0), :soon)
 }
 
 test "off and on again at one instant is no break, whichever state does it" {
@@ -89,16 +65,16 @@ test "off and on again at one instant is no break, whichever state does it" {
   button.set(:loading, true, 0ms)
   button.set(state, is_on, time)
   button.set(state, not is_on, time)
-  expect_frame(edit button, 350ms, :spinner, 50.0, :soon)
+  expect_frame(edit button, 350ms, :spinner, :number(50.0), :soon)
 }
 
 test "a frame between off and on at one instant makes it a break" {
   var button = save_button()
   button.set(:loading, true, 0ms)
   button.set(:loading, false, 200ms)
-  expect_frame(edit button, 200ms, :spinner, 0.0, :settled)
+  expect_frame(edit button, 200ms, :spinner, :number(0.0), :settled)
   button.set(:loading, true, 200ms)
-  expect_frame(edit button, 350ms, :spinner, 0.0, :at(500ms))
+  expect_frame(edit button, 350ms, :spinner, :number(0.0), :at(500ms))
 }
 
 test "a frame between off and on at one instant restarts the wait, even if its time is earlier" {
@@ -109,26 +85,26 @@ test "a frame between off and on at one instant restarts the wait, even if its t
   if drawn is some(time) { _ = button.frame(time) }
   button.set(:loading, true, 200ms)
   if drawn is none {
-    expect_frame(edit button, 350ms, :spinner, 50.0, :soon)
+    expect_frame(edit button, 350ms, :spinner, :number(50.0), :soon)
   } else {
-    expect_frame(edit button, 350ms, :spinner, 0.0, :at(500ms))
+    expect_frame(edit button, 350ms, :spinner, :number(0.0), :at(500ms))
   }
 }
 
 test "turning on a state that's already on doesn't extend its wait" {
   var button = save_button()
   for time in [0ms, 200ms] { button.set(:loading, true, time) }
-  expect_frame(edit button, 200ms, :spinner, 0.0, :at(300ms))
+  expect_frame(edit button, 200ms, :spinner, :number(0.0), :at(300ms))
 }
 
 test "a lower layer carries on while a higher one waits" {
   var button = save_button()
   button.set(:loading, true, 0ms)
   button.set(:hovered, true, 250ms)
-  expect_frame(edit button, 275ms, :shade, 105.0, :soon)
-  expect_frame(edit button, 300ms, :shade, 110.0, :soon)
-  expect_frame(edit button, 350ms, :shade, 85.0, :soon)
-  expect_frame(edit button, 400ms, :shade, 60.0, :settled)
+  expect_frame(edit button, 275ms, :shade, :number(105.0), :soon)
+  expect_frame(edit button, 300ms, :shade, :number(110.0), :soon)
+  expect_frame(edit button, 350ms, :shade, :number(85.0), :soon)
+  expect_frame(edit button, 400ms, :shade, :number(60.0), :settled)
 }
 
 test "leaving doesn't wait, and a layer that returns while it's fading out waits again" {
@@ -137,21 +113,27 @@ test "leaving doesn't wait, and a layer that returns while it's fading out waits
   button.set(:loading, true, 0ms)
   button.set(:loading, false, 350ms)
   if returns { button.set(:loading, true, 400ms) }
-  expect_frame(edit button, 400ms, :spinner, 25.0, :soon)
-  expect_frame(edit button, 450ms, :spinner, 0.0, if returns { :at(700ms) } else { :settled })
+  expect_frame(edit button, 400ms, :spinner, :number(25.0), :soon)
+  expect_frame(
+    edit button,
+    450ms,
+    :spinner,
+    :number(0.0),
+    if returns { :at(700ms) } else { :settled },
+  )
 }
 
 test "starting states don't wait, but a layer does when its block is lifted" {
   var button = save_button([:loading])
-  expect_frame(edit button, 0ms, :spinner, 100.0, :settled)
+  expect_frame(edit button, 0ms, :spinner, :number(100.0), :settled)
 
   button.set(:disabled, true, 0ms)
-  expect_frame(edit button, 100ms, :spinner, 50.0, :soon)
-  expect_frame(edit button, 200ms, :spinner, 0.0, :settled)
+  expect_frame(edit button, 100ms, :spinner, :number(50.0), :soon)
+  expect_frame(edit button, 200ms, :spinner, :number(0.0), :settled)
 
   button.set(:disabled, false, 500ms)
-  expect_frame(edit button, 500ms, :spinner, 0.0, :at(800ms))
-  expect_frame(edit button, 850ms, :spinner, 50.0, :soon)
+  expect_frame(edit button, 500ms, :spinner, :number(0.0), :at(800ms))
+  expect_frame(edit button, 850ms, :spinner, :number(50.0), :soon)
 }
 
 test "each layer has its own wait" {
@@ -159,18 +141,18 @@ test "each layer has its own wait" {
   button.set(:focused, true, 0ms)
   button.set(:loading, true, 50ms)
   expect button.frame(50ms).next == :at(350ms)
-  expect_frame(edit button, 450ms, :spinner, 100.0, :at(500ms))
-  expect_frame(edit button, 450ms, :tip, 0.0, :at(500ms))
-  expect_frame(edit button, 550ms, :tip, 50.0, :soon)
-  expect_frame(edit button, 600ms, :tip, 100.0, :settled)
+  expect_frame(edit button, 450ms, :spinner, :number(100.0), :at(500ms))
+  expect_frame(edit button, 450ms, :tip, :number(0.0), :at(500ms))
+  expect_frame(edit button, 550ms, :tip, :number(50.0), :soon)
+  expect_frame(edit button, 600ms, :tip, :number(100.0), :settled)
 }
 
 test "a waiting layer asks for a frame even if a higher layer would hide it" {
-  cover = layer(:hovered, [(:spinner, 7.0), (:shade, 7.0)], 100ms)
+  cover = layer(:hovered, [(:spinner, :number(7.0)), (:shade, :number(7.0))], 100ms, 100ms)
   var button = button_of([loading_layer(), cover], [:hovered])
   button.set(:loading, true, 0ms)
-  expect_frame(edit button, 0ms, :spinner, 7.0, :at(300ms))
-  expect_frame(edit button, 300ms, :spinner, 7.0, :settled)
+  expect_frame(edit button, 0ms, :spinner, :number(7.0), :at(300ms))
+  expect_frame(edit button, 300ms, :spinner, :number(7.0), :settled)
 }
 
 test "a wait that starts with a late event counts from the control's own time" {
@@ -181,7 +163,7 @@ test "a wait that starts with a late event counts from the control's own time" {
 }
 
 // Loading goes on at 0ms, and has to wait until 300ms.
-fn pressed_with_hold(hold: Length) -> Button {
+fn pressed_with_hold(hold: Length) -> Widget {
   var button = button_of([Layer { ..loading_layer(), hold }])
   button.set(:loading, true, 0ms)
   button
@@ -189,24 +171,24 @@ fn pressed_with_hold(hold: Length) -> Button {
 
 test "a press that outlasts its wait is held from the end of the wait" {
   var button = pressed_with_hold(500ms)
-  expect_frame(edit button, 100ms, :spinner, 0.0, :at(300ms))
+  expect_frame(edit button, 100ms, :spinner, :number(0.0), :at(300ms))
   button.set(:loading, false, 310ms)
-  expect_frame(edit button, 400ms, :spinner, 100.0, :at(800ms))
-  expect_frame(edit button, 1s, :spinner, 0.0, :settled)
+  expect_frame(edit button, 400ms, :spinner, :number(100.0), :at(800ms))
+  expect_frame(edit button, 1s, :spinner, :number(0.0), :settled)
 }
 
 test "a press that outlasts its wait and its hold leaves at once" {
   var button = pressed_with_hold(500ms)
-  expect_frame(edit button, 400ms, :spinner, 100.0, :settled)
+  expect_frame(edit button, 400ms, :spinner, :number(100.0), :settled)
   button.set(:loading, false, 900ms)
-  expect_frame(edit button, 1s, :spinner, 50.0, :soon)
+  expect_frame(edit button, 1s, :spinner, :number(50.0), :soon)
 }
 
 test "a press that's blocked during its wait is dropped with its hold" {
   ended = each(0ms, 80ms, 300ms - 1us)
   var button = pressed_with_hold(150ms)
   button.set(:disabled, true, ended)
-  expect_frame(edit button, ended, :spinner, 0.0, :settled)
+  expect_frame(edit button, ended, :spinner, :number(0.0), :settled)
 }
 
 test "a press that's released during its wait, or blocked as it ends, is held from that moment" {
@@ -219,9 +201,9 @@ test "a press that's released during its wait, or blocked as it ends, is held fr
 
   var button = pressed_with_hold(150ms)
   button.set(state, is_on, ended)
-  expect_frame(edit button, ended + 50ms, :spinner, 50.0, :soon)
-  expect_frame(edit button, ended + 100ms, :spinner, 100.0, :at(ended + 150ms))
-  expect_frame(edit button, ended + 350ms, :spinner, 0.0, :settled)
+  expect_frame(edit button, ended + 50ms, :spinner, :number(50.0), :soon)
+  expect_frame(edit button, ended + 100ms, :spinner, :number(100.0), :at(ended + 150ms))
+  expect_frame(edit button, ended + 350ms, :spinner, :number(0.0), :settled)
 }
 
 test "off and on again at one instant doesn't bring a hold forward, or lose it" {
@@ -230,9 +212,9 @@ test "off and on again at one instant doesn't bring a hold forward, or lose it" 
   var button = pressed_with_hold(500ms)
   button.set(state, is_on, time)
   button.set(state, not is_on, time)
-  expect_frame(edit button, 250ms, :spinner, 0.0, :at(300ms))
+  expect_frame(edit button, 250ms, :spinner, :number(0.0), :at(300ms))
   button.set(:loading, false, 310ms)
-  expect_frame(edit button, 400ms, :spinner, 100.0, :at(800ms))
+  expect_frame(edit button, 400ms, :spinner, :number(100.0), :at(800ms))
 }
 
 test "a wait that began when a block was lifted has no hold" {
@@ -240,20 +222,32 @@ test "a wait that began when a block was lifted has no hold" {
   var button = button_of([Layer { ..loading_layer(), hold: 500ms }], [:loading, :disabled])
   button.set(:disabled, false, 0ms)
   button.set(:loading, false, ended)
-  expect_frame(edit button, if ended < 300ms { ended } else { 600ms }, :spinner, 0.0, :settled)
+  expect_frame(
+    edit button,
+    if ended < 300ms { ended } else { 600ms },
+    :spinner,
+    :number(0.0),
+    :settled,
+  )
 }
 
 test "a new press during a hold doesn't wait, whether the hold or the wait is longer" {
   var button = pressed_with_hold(each(150ms, 500ms))
   button.set(:loading, false, 0ms)
   button.set(:loading, true, 100ms)
-  for time in [100ms, 400ms, 475ms] { expect_frame(edit button, time, :spinner, 100.0, :settled) }
+  for time in [100ms, 400ms, 475ms] {
+    expect_frame(edit button, time, :spinner, :number(100.0), :settled)
+  }
 }
 
 // Loading dims it at once, and shows its spinner after 300ms. It goes on at 0ms.
-fn dimming_button() -> Button {
-  dim = layer(:loading, [(:shade, 60.0)], 100ms)
-  spin = Layer { ..layer(:loading, [(:shade, 40.0), (:spinner, 100.0)], 200ms), wait: 300ms }
+fn dimming_button() -> Widget {
+  dim = layer(:loading, [(:shade, :number(60.0))], 100ms, 100ms)
+  spin = Layer {
+    ..layer(:loading, [(:shade, :number(40.0)), (:spinner, :number(100.0))], 100ms, 200ms),
+    wait: 300ms,
+  }
+
   var button = button_of([dim, spin])
   button.set(:loading, true, 0ms)
   button
@@ -266,8 +260,8 @@ test "a state can do one thing at once and another after a wait" {
     (350ms, 50.0, 50.0, NextFrame.soon),
     (400ms, 40.0, 100.0, NextFrame.settled),
   ] {
-    expect_frame(edit button, time, :shade, shade, next)
-    expect_frame(edit button, time, :spinner, spinner, next)
+    expect_frame(edit button, time, :shade, :number(shade), next)
+    expect_frame(edit button, time, :spinner, :number(spinner), next)
   }
 }
 
@@ -275,7 +269,7 @@ test "a quick save dims its button, and never shows the spinner" {
   var button = dimming_button()
   button.set(:loading, false, 80ms)
   for (time, shade, next) in [(120ms, 84.0, NextFrame.soon), (160ms, 100.0, NextFrame.settled)] {
-    expect_frame(edit button, time, :shade, shade, next)
+    expect_frame(edit button, time, :shade, :number(shade), next)
     expect button.frame(time).number(:spinner) == 0.0
   }
 }
