@@ -104,7 +104,7 @@ fn main() {
       draw(frame, now)
       wake = match frame.next {
         :soon => now
-        :at(release) => release
+        :at(deadline) => deadline
         :settled => none
       }
     }

@@ -136,7 +136,7 @@ fn tapped(length: Duration) -> Widget {
   button
 }
 
-test "a brief press is held, and needs no frames while it waits" {
+test "a brief press is held, and needs no frames until its hold ends" {
   var button = tapped(each(0ms, 5ms))
   expect button.frame(20ms).number(:size) == -50.0
   expect button.frame(40ms).next == :at(100ms)

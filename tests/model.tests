@@ -5,8 +5,9 @@ import ./helpers { rgba }
 
 // There are few of everything, so that states overlap and targets often coincide.
 type Index = Int where 0 <= it <= 2
-type Level = Int where 0 <= it <= 3
-type Wait = Int where 0 <= it <= 25
+type Swatch = Int where 0 <= it <= 3  // A place in a property's row of `palette`.
+type Tens = Int where 0 <= it <= 3    // The length of a timing, a hold or a wait, in tens of ms.
+type Pause = Int where 0 <= it <= 25  // The milliseconds between one change and the next.
 
 // The control points are those that CSS gives for each name.
 table Shape   | easing: Easing | x1: F64 | y1: F64 | x2: F64 | y2: F64 {
@@ -20,11 +21,12 @@ table Shape   | easing: Easing | x1: F64 | y1: F64 | x2: F64 | y2: F64 {
 
 const custom_easing = Easing.bezier(Curve { x1: 0.4, y1: 0.1, x2: 0.2, y2: 0.9 })
 
-// A level is 10ms of a timing, a hold or a wait, or else picks a value from a property's row in
-// `palette`.
-type Pace { length: Level, shape: Shape }
-type Plan { sets: [Level?; 4], enter: Pace, leave: Pace, hold: Level, wait: Level, starts_on: Bool }
-type Step { wait: Wait, state: Index, is_on: Bool, draws: Bool }
+type Pace { length: Tens, shape: Shape }
+
+// All of a layer but its condition.
+type Plan { sets: [Swatch?; 4], enter: Pace, leave: Pace, hold: Tens, wait: Tens }
+
+type Step { pause: Pause, state: Index, is_on: Bool, draws: Bool }
 
 // A layer's own state, and the part that each state has in its condition. Its own state's is
 // unused.
@@ -85,8 +87,8 @@ fn design_of(plans: [Plan; 3], conditions: [Condition; 3]) -> Design<Int, Int> {
     }
 
     for property, setting in plan.sets {
-      if setting is some(level) {
-        layer.sets.push((property, value_of(palette[property][level])))
+      if setting is some(swatch) {
+        layer.sets.push((property, value_of(palette[property][swatch])))
       }
     }
 
@@ -180,12 +182,12 @@ fn Mover.expect_shown(self, shown: Channels) {
   }
 }
 
-// `is_on` has an item for each state, and the arrays have one for each layer.
+// `is_on` has an item for each state, `movers` for each property, and the rest for each layer.
 type Model {
   plans: [Plan; 3],
   conditions: [Condition; 3],
   now: Duration = 0ms,
-  is_on: List<Bool>,
+  is_on: [Bool; 3],
   met_for: [Int; 3] = [0; 3],
   hold_left: [Int; 3] = [0; 3],
   is_owed_hold: [Bool; 3] = [false; 3],
@@ -193,8 +195,8 @@ type Model {
   movers: List<Mover> = [],
 }
 
-fn Model.new(plans: [Plan; 3], conditions: [Condition; 3]) -> Model {
-  var model = Model { plans, conditions, is_on: plans.map(plan => plan.starts_on) }
+fn Model.new(plans: [Plan; 3], conditions: [Condition; 3], starts_on: [Bool; 3]) -> Model {
+  var model = Model { plans, conditions, is_on: starts_on }
   for layer, plan in plans {
     if model.is_met(layer) { model.met_for[layer] = plan.wait * 10 }
   }
@@ -262,9 +264,9 @@ fn Model.close_instant(edit self) {
 fn Model.winner(self, property: Int) -> (Int, Channels) {
   var owner = -1, chosen = 0
   for layer, plan in @plans {
-    if @is_active(layer) and plan.sets[property] is some(level) {
+    if @is_active(layer) and plan.sets[property] is some(swatch) {
       owner = layer
-      chosen = level
+      chosen = swatch
     }
   }
 
@@ -305,10 +307,10 @@ fn Model.aim(edit self, property: Int, shown: Channels) {
 fn Model.next(self) -> NextFrame {
   if @movers.any(mover => mover.is_moving()) { return :soon }
 
-  for wait in 1..=30 {
+  for ahead in 1..=30 {
     for layer, left in @hold_left {
-      lets_go = left == wait and not @is_met(layer)
-      if lets_go or @wait_left(layer) == wait { return :at(@now + wait * 1ms) }
+      lets_go = left == ahead and not @is_met(layer)
+      if lets_go or @wait_left(layer) == ahead { return :at(@now + ahead * 1ms) }
     }
   }
 
@@ -341,12 +343,17 @@ fn Model.tick(edit self, control: Control<Int, Int>) {
   for edit mover in @movers { mover.elapsed += 1000.0 }
 }
 
-fn compare_with_model(plans: [Plan; 3], conditions: [Condition; 3], steps: [Step]) {
-  states = [0, 1, 2].filter(state => plans[state].starts_on)
+fn compare_with_model(
+  plans: [Plan; 3],
+  conditions: [Condition; 3],
+  starts_on: [Bool; 3],
+  steps: [Step],
+) {
+  states = [0, 1, 2].filter(state => starts_on[state])
   var control = Control.new(design_of(plans, conditions), 0ms, states)
-  var model = Model.new(plans, conditions)
+  var model = Model.new(plans, conditions, starts_on)
   for step in steps {
-    for _ in 0..step.wait { model.tick(control) }
+    for _ in 0..step.pause { model.tick(control) }
     control.set(step.state, step.is_on, model.now)
     model.set(step.state, step.is_on)
     if step.draws { model.compare(edit control) }
@@ -362,7 +369,12 @@ fn compare_with_model(plans: [Plan; 3], conditions: [Condition; 3], steps: [Step
 }
 
 // A design is only refused if two of its layers have the same condition and the same wait.
-fn refuse_or_compare(plans: [Plan; 3], conditions: [Condition; 3], steps: [Step]) {
+fn refuse_or_compare(
+  plans: [Plan; 3],
+  conditions: [Condition; 3],
+  starts_on: [Bool; 3],
+  steps: [Step],
+) {
   var distinct = Set<(Int, List<Int>, List<Int>, Int)>()
   for layer, condition in conditions {
     (needs, blocks) = (condition.states_with(:needed), condition.states_with(:blocking))
@@ -372,7 +384,7 @@ fn refuse_or_compare(plans: [Plan; 3], conditions: [Condition; 3], steps: [Step]
   if distinct.size < 3 {
     expect design_of(plans, conditions) fails :repeated_state(_) | :repeated_condition(_)
   } else {
-    compare_with_model(plans, conditions, steps)
+    compare_with_model(plans, conditions, starts_on, steps)
   }
 }
 
@@ -385,38 +397,44 @@ fn with_or_without_waits(take plans: [Plan; 3]) -> [Plan; 3] {
   plans
 }
 
-test "a control agrees with the model" (plans: [Plan; 3], steps: List<Step>) {
+test "a control agrees with the model" (plans: [Plan; 3], starts_on: [Bool; 3], steps: List<Step>) {
   plain = [
     Condition { state: 0, roles: [:ignored; 3] },
     Condition { state: 1, roles: [:ignored; 3] },
     Condition { state: 2, roles: [:ignored; 3] },
   ]
 
-  compare_with_model(with_or_without_waits(plans), plain, steps)
+  compare_with_model(with_or_without_waits(plans), plain, starts_on, steps)
 }
 
 test "a control whose layers have conditions agrees with the model" (
   plans: [Plan; 3],
   conditions: [Condition; 3],
+  starts_on: [Bool; 3],
   steps: List<Step>,
 ) {
-  refuse_or_compare(with_or_without_waits(plans), conditions, steps)
+  refuse_or_compare(with_or_without_waits(plans), conditions, starts_on, steps)
 }
 
 test "layers that share a condition each have their own wait and hold" (
   plans: [Plan; 3],
+  starts_on: [Bool; 3],
   steps: List<Step>,
 ) {
   shared_condition = Condition { state: 0, roles: [:ignored, :blocking, :ignored] }
   other = Condition { state: 2, roles: [:ignored; 3] }
-  refuse_or_compare(plans, [shared_condition, other, shared_condition], steps)
+  refuse_or_compare(plans, [shared_condition, other, shared_condition], starts_on, steps)
 }
 
 // A wait makes the order of changes at one instant matter, and these steps share many instants.
-type Burst { wait: Wait, changes: [(Index, Bool, Level); 4] }
+type Burst { pause: Pause, changes: [(Index, Bool, Roll); 4] }
+
+// A frame follows one change in four.
+type Roll = Int where 0 <= it <= 3
 
 test "a control agrees with the model when changes come in bursts" (
   plans: [Plan; 3],
+  starts_on: [Bool; 3],
   bursts: List<Burst>,
 ) {
   conditions = [
@@ -427,15 +445,15 @@ test "a control agrees with the model when changes come in bursts" (
 
   var steps = List<Step>()
   for burst in bursts {
-    for i, (state, is_on, level) in burst.changes {
+    for i, (state, is_on, roll) in burst.changes {
       steps.push(Step {
-        wait: if i == 0 { burst.wait } else { 0 },
+        pause: if i == 0 { burst.pause } else { 0 },
         state,
         is_on,
-        draws: level == 3,
+        draws: roll == 3,
       })
     }
   }
 
-  compare_with_model(plans, conditions, steps)
+  compare_with_model(plans, conditions, starts_on, steps)
 }

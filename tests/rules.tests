@@ -15,7 +15,7 @@ type Plan {
   wait: Length?,
 }
 
-type Change { wait: Duration, state: State, is_on: Bool }
+type Change { pause: Duration, state: State, is_on: Bool }
 
 fn control_of(plans: [Plan; 3]) -> Control<State, Property> {
   declared = State.all.map(state => {
@@ -46,7 +46,7 @@ test "no change makes a value jump, unless that state sets it by a timing of no 
 ) {
   var control = control_of(plans), now = 0ms
   for change in changes {
-    now += change.wait  // It may go back.
+    now += change.pause  // It may go back.
     before = control.frame(now)
     control.set(change.state, change.is_on, now)
     after = control.frame(now)
@@ -66,7 +66,7 @@ test "no change makes a value jump, unless that state sets it by a timing of no 
 test "the frame rate has no effect on the values" (plans: [Plan; 3], changes: List<Change>) {
   var often = control_of(plans), seldom = control_of(plans), now = 0ms
   for change in changes {
-    next = now + change.wait.abs()
+    next = now + change.pause.abs()
     if (next - now) / 3 > 0ms { _ = often.frame(now + (next - now) / 3) }
     now = next
     often.set(change.state, change.is_on, now)
@@ -79,7 +79,7 @@ test "the frame rate has no effect on the values" (plans: [Plan; 3], changes: Li
 test "nothing changes before the frame that's asked for" (plans: [Plan; 3], changes: List<Change>) {
   var control = control_of(plans), now = 0ms
   for change in changes {
-    now += change.wait.abs()
+    now += change.pause.abs()
     control.set(change.state, change.is_on, now)
     frame = control.frame(now)
 
@@ -143,7 +143,7 @@ type Midway = Int where 1 <= it <= 999
 // they move is read from the frames, and not worked out from their targets.
 test "only a value that's seen to turn round is hurried, and it always is" (
   shades: [Shade; 3],
-  waits: [Midway; 2],
+  pauses: [Midway; 2],
 ) {
   settings = shades.map(shade => {
     gray = Value.color(rgba([u8(shade), u8(shade), u8(shade), 255]))
@@ -160,8 +160,8 @@ test "only a value that's seen to turn round is hurried, and it always is" (
 
   var control = Control.new(Design.new(settings[0], declared), 0ms)
   control.set(:low, true, 0ms)
-  control.set(:high, true, waits[0] * 1ms)
-  turned = (waits[0] + waits[1]) * 1ms
+  control.set(:high, true, pauses[0] * 1ms)
+  turned = (pauses[0] + pauses[1]) * 1ms
   var undisturbed = copy control
   control.set(:high, false, turned)
 
