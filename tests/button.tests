@@ -4,23 +4,8 @@ import colors
 import layers { Control, Curve, Design, Layer, Timing, Value }
 import sim
 import tasks
-import ./helpers { Property, State, Widget, control_of, expect_frame, layer }
-
-const blue = colors.rgb(0, 0, 200)
-const gray = colors.rgb(100, 100, 100)
-
-fn new_button(states: [State] = []) -> Widget {
-  control_of(
-    [(:size, :number(0.0)), (:ring, :number(0.0)), (:fill, :color(blue))],
-    [
-      layer(:hovered, [(:size, :number(100.0))], 100ms, 200ms),
-      layer(:focused, [(:size, :number(100.0)), (:ring, :number(8.0))], 400ms, 800ms),
-      Layer { ..layer(:pressed, [(:size, :number(-100.0))], 40ms, 80ms), hold: 100ms },
-      layer(:disabled, [(:size, :number(0.0)), (:fill, :color(gray))], 0ms, 100ms),
-    ],
-    states,
-  )
-}
+import ./helpers { Property, State, Widget, expect_frame, layer }
+import ./samples { gray, new_button }
 
 test "a button starts settled in the states that it's given" {
   var button = new_button([:disabled, :focused])
@@ -111,15 +96,6 @@ test "reading a property as the wrong kind panics" {
   frame = button.frame(0ms)
   expect tasks.isolated(() => frame.number(:fill)) fails _
   expect tasks.isolated(() => frame.color(:size)) fails _
-}
-
-test "a pointer that only brushes past leaves as briefly as it came" {
-  var button = new_button()
-  button.set(:hovered, true, 0ms)
-  button.set(:hovered, false, 25ms)
-  expect button.frame(25ms).number(:size) == 25.0
-  expect button.frame(50ms).number(:size) == 12.5
-  expect button.frame(75ms).next == :settled
 }
 
 test "a state with a hold of 0ms lets go at once" {

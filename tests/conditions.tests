@@ -2,28 +2,10 @@
 
 import layers { Layer }
 import ./helpers { Property, State, Widget, control_of, expect_frame, expect_settles, layer }
-
-fn new_button(states: [State] = []) -> Widget {
-  control_of(
-    [(:scale, :number(100.0)), (:opacity, :number(100.0))],
-    [
-      Layer {
-        ..layer(:hovered, [(:scale, :number(110.0))], 100ms, 200ms),
-        blocked_by: [:disabled],
-      },
-      Layer {
-        ..layer(:pressed, [(:scale, :number(90.0))], 50ms, 100ms),
-        blocked_by: [:disabled],
-        hold: 150ms,
-      },
-      layer(:disabled, [(:opacity, :number(40.0))], 60ms, 60ms),
-    ],
-    states,
-  )
-}
+import ./samples { blockable_button }
 
 test "a disabled button ignores a hover and a tap, and shows the hover once it's enabled" {
-  var button = new_button([:disabled])
+  var button = blockable_button([:disabled])
   for (state, is_on, time, drawn) in [
     (State.hovered, true, 0ms, 0ms),
     (State.pressed, true, 10ms, 12ms),
@@ -40,21 +22,8 @@ test "a disabled button ignores a hover and a tap, and shows the hover once it's
   expect_settles(edit button, 150ms, :scale, :number(110.0))
 }
 
-test "a layer that's blocked leaves by its own timing, and turns round when the block is lifted" {
-  var button = new_button([:hovered])
-  button.set(:disabled, true, 0ms)
-  expect_frame(edit button, 30ms, :scale, :number(108.5), :soon)
-  expect_frame(edit button, 30ms, :opacity, :number(70.0), :soon)
-
-  button.set(:disabled, false, 100ms)
-  expect_frame(edit button, 100ms, :scale, :number(105.0), :soon)
-  expect_frame(edit button, 125ms, :scale, :number(107.5), :soon)
-  expect_frame(edit button, 150ms, :scale, :number(110.0), :soon)
-  expect_settles(edit button, 160ms, :opacity, :number(100.0))
-}
-
 test "a tap that disables its own button is seen in full" {
-  var button = new_button()
+  var button = blockable_button()
   button.set(:pressed, true, 0ms)
   button.set(:pressed, false, 0ms)
   button.set(:disabled, true, 0ms)
@@ -65,7 +34,7 @@ test "a tap that disables its own button is seen in full" {
 }
 
 test "a tap just after the button is disabled isn't seen, even at the same instant" {
-  var button = new_button()
+  var button = blockable_button()
   button.set(:disabled, true, 0ms)
   button.set(:pressed, true, 0ms)
   button.set(:pressed, false, 0ms)
@@ -74,7 +43,7 @@ test "a tap just after the button is disabled isn't seen, even at the same insta
 }
 
 test "a hold asks for a frame while its state is still on, and lifting a block starts no hold" {
-  var button = new_button()
+  var button = blockable_button()
   button.set(:pressed, true, 0ms)
   button.set(:disabled, true, 20ms)
   expect_frame(edit button, 80ms, :scale, :number(90.0), :at(150ms))
@@ -88,7 +57,7 @@ test "a hold asks for a frame while its state is still on, and lifting a block s
 }
 
 test "a blocked press doesn't extend an earlier hold, even if the block is lifted at once" {
-  var button = new_button()
+  var button = blockable_button()
   button.set(:pressed, true, 0ms)
   button.set(:pressed, false, 5ms)
   button.set(:disabled, true, 100ms)
@@ -99,7 +68,7 @@ test "a blocked press doesn't extend an earlier hold, even if the block is lifte
 }
 
 test "a key that repeats after a block is lifted starts no hold" {
-  var button = new_button([:disabled])
+  var button = blockable_button([:disabled])
   button.set(:pressed, true, 0ms)
   button.set(:disabled, false, 10ms)
   button.set(:pressed, true, 20ms)

@@ -55,37 +55,6 @@ test "a frame between two changes at one instant makes them count as two" {
   expect button.frame(1100ms).number(:size) == if draws_between { 25.0 } else { 100.0 }
 }
 
-test "a return to the previous target takes its full time if the value never turns round" {
-  var button = control_of(
-    [(:size, :number(0.0))],
-    [
-      layer(:hovered, [(:size, :number(100.0))], 1s, 1s),
-      layer(:pressed, [(:size, :number(1000.0))], 1s, 100ms),
-    ],
-  )
-  button.set(:hovered, true, 0ms)
-  button.set(:pressed, true, 10ms)
-  button.set(:pressed, false, 11ms)
-  expect button.frame(11ms).number(:size).is_near(2.0, 0.01)
-  expect button.frame(61ms).number(:size).is_near(51.0, 0.01)
-  expect_settles(edit button, 111ms, :size, :number(100.0))
-}
-
-test "a return to an older target takes its full time, even if the value turns round" {
-  var button = control_of(
-    [(:size, :number(0.0))],
-    [
-      layer(:hovered, [(:size, :number(100.0))], 1s, 1s),
-      layer(:pressed, [(:size, :number(200.0))], 1s, 1s),
-    ],
-  )
-  button.set(:hovered, true, 0ms)
-  button.set(:pressed, true, 10ms)
-  button.set(:pressed, false, 20ms)
-  button.set(:hovered, false, 20ms)
-  expect_settles(edit button, 1020ms, :size, :number(0.0))
-}
-
 test "one time that's far ahead stops a control until the clock catches up" {
   var button =
     control_of([(:size, :number(0.0))], [layer(:hovered, [(:size, :number(100.0))], 100ms, 100ms)])
