@@ -4,7 +4,7 @@ import colors
 import layers { Control, Curve, Design, Layer, Timing, Value }
 import sim
 import tasks
-import ./helpers { Property, State, Widget, expect_frame, layer }
+import ./helpers { Property, State, layer }
 import ./samples { gray, new_button }
 
 test "a button starts settled in the states that it's given" {
@@ -96,67 +96,6 @@ test "reading a property as the wrong kind panics" {
   frame = button.frame(0ms)
   expect tasks.isolated(() => frame.number(:fill)) fails _
   expect tasks.isolated(() => frame.color(:size)) fails _
-}
-
-test "a state with a hold of 0ms lets go at once" {
-  var button = new_button()
-  button.set(:hovered, true, 0ms)
-  button.set(:hovered, false, 0ms)
-  expect button.frame(0ms).next == :settled
-}
-
-fn tapped(length: Duration) -> Widget {
-  var button = new_button()
-  button.set(:pressed, true, 0ms)
-  button.set(:pressed, false, length)
-  button
-}
-
-test "a brief press is held, and needs no frames until its hold ends" {
-  var button = tapped(each(0ms, 5ms))
-  expect button.frame(20ms).number(:size) == -50.0
-  expect button.frame(40ms).next == :at(100ms)
-  expect_frame(edit button, 100ms, :size, :number(-100.0), :soon)
-  expect button.frame(180ms).next == :settled
-}
-
-test "a hold ends on time even if no frame is drawn then" {
-  var button = tapped(5ms)
-  expect button.frame(140ms).number(:size) == -50.0
-}
-
-test "a long press lets go at once" {
-  var button = tapped(1s)
-  expect button.frame(1020ms).number(:size) == -75.0
-}
-
-test "a second tap is held too, with no flicker between them" {
-  var button = tapped(5ms)
-  again = each(60ms, 100ms)
-  button.set(:pressed, true, again)
-  button.set(:pressed, false, again + 5ms)
-  expect_frame(edit button, 110ms, :size, :number(-100.0), :at(again + 100ms))
-}
-
-test "a release and a press at one instant start the hold again" {
-  var button = tapped(50ms)
-  button.set(:pressed, true, 50ms)
-  button.set(:pressed, false, 60ms)
-  expect button.frame(60ms).next == :at(150ms)
-}
-
-test "a key that repeats doesn't extend the hold" {
-  var button = new_button()
-  button.set(:pressed, true, 0ms)
-  button.set(:pressed, true, 50ms)
-  button.set(:pressed, false, 60ms)
-  expect button.frame(60ms).next == :at(100ms)
-}
-
-test "a hold doesn't keep out a higher state" {
-  var button = tapped(5ms)
-  button.set(:disabled, true, 50ms)
-  expect button.frame(50ms).number(:size) == 0.0
 }
 
 test "a control's states and properties can be Text" {

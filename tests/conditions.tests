@@ -2,7 +2,7 @@
 
 import layers { Layer }
 import ./helpers { Property, State, Widget, control_of, expect_frame, expect_settles, layer }
-import ./samples { blockable_button }
+import ./samples { blockable_button, new_checkbox }
 
 test "a disabled button ignores a hover and a tap, and shows the hover once it's enabled" {
   var button = blockable_button([:disabled])
@@ -20,60 +20,6 @@ test "a disabled button ignores a hover and a tap, and shows the hover once it's
   expect_frame(edit button, 60ms, :scale, :number(101.0), :soon)
   expect_frame(edit button, 100ms, :scale, :number(105.0), :soon)
   expect_settles(edit button, 150ms, :scale, :number(110.0))
-}
-
-test "a tap that disables its own button is seen in full" {
-  var button = blockable_button()
-  button.set(:pressed, true, 0ms)
-  button.set(:pressed, false, 0ms)
-  button.set(:disabled, true, 0ms)
-  expect_frame(edit button, 25ms, :scale, :number(95.0), :soon)
-  expect_frame(edit button, 60ms, :scale, :number(90.0), :at(150ms))
-  expect_frame(edit button, 200ms, :scale, :number(95.0), :soon)
-  expect_settles(edit button, 250ms, :scale, :number(100.0))
-}
-
-test "a tap just after the button is disabled isn't seen, even at the same instant" {
-  var button = blockable_button()
-  button.set(:disabled, true, 0ms)
-  button.set(:pressed, true, 0ms)
-  button.set(:pressed, false, 0ms)
-  for time in [0ms, 25ms, 59ms] { expect button.frame(time).number(:scale) == 100.0 }
-  expect_settles(edit button, 60ms, :scale, :number(100.0))
-}
-
-test "a hold asks for a frame while its state is still on, and lifting a block starts no hold" {
-  var button = blockable_button()
-  button.set(:pressed, true, 0ms)
-  button.set(:disabled, true, 20ms)
-  expect_frame(edit button, 80ms, :scale, :number(90.0), :at(150ms))
-  expect_settles(edit button, 250ms, :scale, :number(100.0))
-
-  button.set(:disabled, false, 300ms)
-  button.set(:pressed, false, 320ms)
-  expect_frame(edit button, 320ms, :scale, :number(96.0), :soon)
-  expect_frame(edit button, 340ms, :scale, :number(98.0), :soon)
-  expect_settles(edit button, 360ms, :scale, :number(100.0))
-}
-
-test "a blocked press doesn't extend an earlier hold, even if the block is lifted at once" {
-  var button = blockable_button()
-  button.set(:pressed, true, 0ms)
-  button.set(:pressed, false, 5ms)
-  button.set(:disabled, true, 100ms)
-  button.set(:pressed, true, 100ms)
-  button.set(:disabled, false, 100ms)
-  button.set(:pressed, false, 110ms)
-  expect_frame(edit button, 110ms, :scale, :number(90.0), :at(150ms))
-}
-
-test "a key that repeats after a block is lifted starts no hold" {
-  var button = blockable_button([:disabled])
-  button.set(:pressed, true, 0ms)
-  button.set(:disabled, false, 10ms)
-  button.set(:pressed, true, 20ms)
-  button.set(:pressed, false, 60ms)
-  expect_settles(edit button, 160ms, :scale, :number(100.0))
 }
 
 fn new_ring(
@@ -134,28 +80,6 @@ test "a press whose own layer is blocked still counts in another layer's conditi
   expect button.frame(100ms).number(:scale) == 100.0
 }
 
-fn new_checkbox(states: [State] = []) -> Widget {
-  control_of(
-    [(:shade, :number(0.0))],
-    [
-      layer(:hovered, [(:shade, :number(10.0))], 100ms, 100ms),
-      layer(:checked, [(:shade, :number(50.0))], 200ms, 200ms),
-      Layer { ..layer(:hovered, [(:shade, :number(60.0))], 40ms, 80ms), needs: [:checked] },
-      Layer {
-        ..layer(:pressed, [(:shade, :number(20.0))], 20ms, 60ms),
-        blocked_by: [:checked],
-        hold: 100ms,
-      },
-      Layer {
-        ..layer(:pressed, [(:shade, :number(80.0))], 20ms, 60ms),
-        needs: [:checked],
-        hold: 100ms,
-      },
-    ],
-    states,
-  )
-}
-
 test "a combined layer enters and leaves by its own timings, whichever state changed" {
   var checkbox = new_checkbox([:hovered])
   checkbox.set(:checked, true, 0ms)
@@ -165,43 +89,6 @@ test "a combined layer enters and leaves by its own timings, whichever state cha
   checkbox.set(:hovered, false, 100ms)
   expect_frame(edit checkbox, 140ms, :shade, :number(55.0), :soon)
   expect_settles(edit checkbox, 180ms, :shade, :number(50.0))
-}
-
-test "a tap that checks its own box is seen in the look that it began with" {
-  // Either order will do, since the other pressed layer isn't held.
-  is_checked_first = each(false, true)
-  var checkbox = new_checkbox()
-  checkbox.set(:pressed, true, 0ms)
-  if is_checked_first { checkbox.set(:checked, true, 5ms) }
-  checkbox.set(:pressed, false, 5ms)
-  checkbox.set(:checked, true, 5ms)
-  expect_frame(edit checkbox, 10ms, :shade, :number(10.0), :soon)
-  expect_frame(edit checkbox, 20ms, :shade, :number(20.0), :at(100ms))
-  expect_frame(edit checkbox, 130ms, :shade, :number(35.0), :soon)
-  expect_settles(edit checkbox, 160ms, :shade, :number(50.0))
-}
-
-test "a box that's checked while it's still pressed shows the higher layer until the release" {
-  var checkbox = new_checkbox()
-  checkbox.set(:pressed, true, 0ms)
-  checkbox.set(:checked, true, 5ms)
-  expect_frame(edit checkbox, 25ms, :shade, :number(80.0), :at(100ms))
-
-  checkbox.set(:pressed, false, 30ms)
-  expect_frame(edit checkbox, 90ms, :shade, :number(20.0), :at(100ms))
-}
-
-test "each of a state's layers has its own hold" {
-  var checkbox = new_checkbox([:checked])
-  for time in [0ms, 70ms] {
-    checkbox.set(:pressed, true, time)
-    checkbox.set(:pressed, false, time + 5ms)
-    checkbox.set(:checked, time > 0ms, time + 5ms)
-  }
-
-  expect_frame(edit checkbox, 80ms, :shade, :number(80.0), :at(100ms))
-  expect_frame(edit checkbox, 160ms, :shade, :number(20.0), :at(170ms))
-  expect_settles(edit checkbox, 230ms, :shade, :number(50.0))
 }
 
 test "a layer that names more states doesn't outrank one that's declared later" {

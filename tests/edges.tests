@@ -1,34 +1,7 @@
 // The edges of the rules: brief taps, stalls, changes at one instant, and wrong clocks.
 
 import layers { Layer }
-import ./helpers { Property, State, Widget, control_of, expect_frame, expect_settles, layer }
-
-fn tapped(pressed: Layer<State, Property>) -> Widget {
-  var button = control_of([(:size, :number(0.0))], [pressed])
-  button.set(:pressed, true, 1ms)
-  button.set(:pressed, false, 4ms)
-  button
-}
-
-test "a tap between two frames is seen if its layer has a hold" {
-  var button =
-    tapped(Layer { ..layer(:pressed, [(:size, :number(100.0))], 50ms, 150ms), hold: 100ms })
-  expect button.frame(16ms).number(:size) == 30.0
-  expect_frame(edit button, 51ms, :size, :number(100.0), :at(101ms))
-  expect button.frame(176ms).number(:size) == 50.0
-  expect_settles(edit button, 251ms, :size, :number(0.0))
-}
-
-test "a tap between two frames is never seen if its layer's hold is 0ms" {
-  var button = tapped(layer(:pressed, [(:size, :number(100.0))], 50ms, 150ms))
-  expect_frame(edit button, 16ms, :size, :number(0.0), :settled)
-}
-
-test "a tap is never seen if the app stalls for its hold and its leaving" {
-  var button =
-    tapped(Layer { ..layer(:pressed, [(:size, :number(100.0))], 50ms, 150ms), hold: 200ms })
-  expect_frame(edit button, 351ms, :size, :number(0.0), :settled)
-}
+import ./helpers { control_of, expect_frame, layer }
 
 test "an interruption starts from the value for its moment, and not from the last frame's" {
   var button =

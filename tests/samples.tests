@@ -52,3 +52,26 @@ pub fn item_of(base: Str, selected: Str, hovered: Str) -> Widget {
     [:selected],
   )
 }
+
+// Its hover and its press each have one look for when it's checked, and one for when it isn't.
+pub fn new_checkbox(states: [State] = []) -> Widget {
+  control_of(
+    [(:shade, :number(0.0))],
+    [
+      layer(:hovered, [(:shade, :number(10.0))], 100ms, 100ms),
+      layer(:checked, [(:shade, :number(50.0))], 200ms, 200ms),
+      Layer { ..layer(:hovered, [(:shade, :number(60.0))], 40ms, 80ms), needs: [:checked] },
+      Layer {
+        ..layer(:pressed, [(:shade, :number(20.0))], 20ms, 60ms),
+        blocked_by: [:checked],
+        hold: 100ms,
+      },
+      Layer {
+        ..layer(:pressed, [(:shade, :number(80.0))], 20ms, 60ms),
+        needs: [:checked],
+        hold: 100ms,
+      },
+    ],
+    states,
+  )
+}
