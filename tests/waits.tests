@@ -1,6 +1,7 @@
-// Layers that wait before they show.
+// Layers that wait before they show, and have no hold. Those with one are in
+// holds_with_waits.tests.
 
-import layers { Layer, Length, NextFrame }
+import layers { Layer, NextFrame }
 import ./helpers { Property, State, Widget, control_of, expect_frame, layer }
 
 fn loading_layer() -> Layer<State, Property> {
@@ -160,84 +161,6 @@ test "a wait that starts with a late event counts from the control's own time" {
   _ = button.frame(100ms)
   button.set(:loading, true, 40ms)
   expect button.frame(100ms).next == :at(400ms)
-}
-
-// Loading goes on at 0ms, and has to wait until 300ms.
-fn pressed_with_hold(hold: Length) -> Widget {
-  var button = button_of([Layer { ..loading_layer(), hold }])
-  button.set(:loading, true, 0ms)
-  button
-}
-
-test "a press that outlasts its wait is held from the end of the wait" {
-  var button = pressed_with_hold(500ms)
-  expect_frame(edit button, 100ms, :spinner, :number(0.0), :at(300ms))
-  button.set(:loading, false, 310ms)
-  expect_frame(edit button, 400ms, :spinner, :number(100.0), :at(800ms))
-  expect_frame(edit button, 1s, :spinner, :number(0.0), :settled)
-}
-
-test "a press that outlasts its wait and its hold leaves at once" {
-  var button = pressed_with_hold(500ms)
-  expect_frame(edit button, 400ms, :spinner, :number(100.0), :settled)
-  button.set(:loading, false, 900ms)
-  expect_frame(edit button, 1s, :spinner, :number(50.0), :soon)
-}
-
-test "a press that's blocked during its wait is dropped with its hold" {
-  ended = each(0ms, 80ms, 300ms - 1us)
-  var button = pressed_with_hold(150ms)
-  button.set(:disabled, true, ended)
-  expect_frame(edit button, ended, :spinner, :number(0.0), :settled)
-}
-
-test "a press that's released during its wait, or blocked as it ends, is held from that moment" {
-  (state, is_on, ended) = each(
-    (State.loading, false, 0ms),
-    (State.loading, false, 80ms),
-    (State.loading, false, 300ms),
-    (State.disabled, true, 300ms),
-  )
-
-  var button = pressed_with_hold(150ms)
-  button.set(state, is_on, ended)
-  expect_frame(edit button, ended + 50ms, :spinner, :number(50.0), :soon)
-  expect_frame(edit button, ended + 100ms, :spinner, :number(100.0), :at(ended + 150ms))
-  expect_frame(edit button, ended + 350ms, :spinner, :number(0.0), :settled)
-}
-
-test "off and on again at one instant doesn't bring a hold forward, or lose it" {
-  (state, is_on) = each((State.loading, false), (State.disabled, true))
-  time = each(0ms, 200ms)
-  var button = pressed_with_hold(500ms)
-  button.set(state, is_on, time)
-  button.set(state, not is_on, time)
-  expect_frame(edit button, 250ms, :spinner, :number(0.0), :at(300ms))
-  button.set(:loading, false, 310ms)
-  expect_frame(edit button, 400ms, :spinner, :number(100.0), :at(800ms))
-}
-
-test "a wait that began when a block was lifted has no hold" {
-  ended = each(80ms, 400ms)
-  var button = button_of([Layer { ..loading_layer(), hold: 500ms }], [:loading, :disabled])
-  button.set(:disabled, false, 0ms)
-  button.set(:loading, false, ended)
-  expect_frame(
-    edit button,
-    if ended < 300ms { ended } else { 600ms },
-    :spinner,
-    :number(0.0),
-    :settled,
-  )
-}
-
-test "a new press during a hold doesn't wait, whether the hold or the wait is longer" {
-  var button = pressed_with_hold(each(150ms, 500ms))
-  button.set(:loading, false, 0ms)
-  button.set(:loading, true, 100ms)
-  for time in [100ms, 400ms, 475ms] {
-    expect_frame(edit button, time, :spinner, :number(100.0), :settled)
-  }
 }
 
 // Loading dims it at once, and shows its spinner after 300ms. It goes on at 0ms.

@@ -1,6 +1,7 @@
-// A list row whose highlight waits, so that a touch which becomes a scroll won't light it.
+// Layers that have both a wait and a hold. The example is a list row whose highlight waits, so that
+// a touch which becomes a scroll won't light it.
 
-import layers { Layer, NextFrame }
+import layers { Layer, Length, NextFrame }
 import ./helpers { Property, State, Widget, control_of, expect_frame, layer }
 
 fn highlight() -> Layer<State, Property> {
@@ -152,4 +153,79 @@ test "a release and a press at one instant only skip the wait if a frame comes b
   }
 
   expect_frame(edit row, 80ms, :shade, :number(shade), next)
+}
+
+// This one waits 300ms, enters in 100ms and leaves in 200ms.
+fn slow_highlight(hold: Length) -> Layer<State, Property> {
+  Layer {
+    ..layer(:pressed, [(:shade, :number(100.0))], 100ms, 200ms),
+    blocked_by: [:scrolling],
+    hold,
+    wait: 300ms,
+  }
+}
+
+test "a press that outlasts its wait is held from the end of the wait" {
+  var row = pressed_row(slow_highlight(500ms))
+  expect_frame(edit row, 100ms, :shade, :number(0.0), :at(300ms))
+  row.set(:pressed, false, 310ms)
+  expect_frame(edit row, 400ms, :shade, :number(100.0), :at(800ms))
+  expect_frame(edit row, 1s, :shade, :number(0.0), :settled)
+}
+
+test "a press that outlasts its wait and its hold leaves at once" {
+  var row = pressed_row(slow_highlight(500ms))
+  expect_frame(edit row, 400ms, :shade, :number(100.0), :settled)
+  row.set(:pressed, false, 900ms)
+  expect_frame(edit row, 1s, :shade, :number(50.0), :soon)
+}
+
+test "a press that's blocked during its wait is dropped with its hold" {
+  ended = each(0ms, 80ms, 300ms - 1us)
+  var row = pressed_row(slow_highlight(150ms))
+  row.set(:scrolling, true, ended)
+  expect_frame(edit row, ended, :shade, :number(0.0), :settled)
+}
+
+test "a press that's released during its wait, or blocked as it ends, is held from that moment" {
+  (state, is_on, ended) = each(
+    (State.pressed, false, 0ms),
+    (State.pressed, false, 80ms),
+    (State.pressed, false, 300ms),
+    (State.scrolling, true, 300ms),
+  )
+
+  var row = pressed_row(slow_highlight(150ms))
+  row.set(state, is_on, ended)
+  expect_frame(edit row, ended + 50ms, :shade, :number(50.0), :soon)
+  expect_frame(edit row, ended + 100ms, :shade, :number(100.0), :at(ended + 150ms))
+  expect_frame(edit row, ended + 350ms, :shade, :number(0.0), :settled)
+}
+
+test "off and on again at one instant doesn't bring a hold forward, or lose it" {
+  (state, is_on) = each((State.pressed, false), (State.scrolling, true))
+  time = each(0ms, 200ms)
+  var row = pressed_row(slow_highlight(500ms))
+  row.set(state, is_on, time)
+  row.set(state, not is_on, time)
+  expect_frame(edit row, 250ms, :shade, :number(0.0), :at(300ms))
+  row.set(:pressed, false, 310ms)
+  expect_frame(edit row, 400ms, :shade, :number(100.0), :at(800ms))
+}
+
+test "a wait that began when a block was lifted has no hold" {
+  ended = each(80ms, 400ms)
+  var row = control_of([(:shade, :number(0.0))], [slow_highlight(500ms)], [:pressed, :scrolling])
+  row.set(:scrolling, false, 0ms)
+  row.set(:pressed, false, ended)
+  expect_frame(edit row, if ended < 300ms { ended } else { 600ms }, :shade, :number(0.0), :settled)
+}
+
+test "a new press during a hold doesn't wait, whether the hold or the wait is longer" {
+  var row = pressed_row(slow_highlight(each(150ms, 500ms)))
+  row.set(:pressed, false, 0ms)
+  row.set(:pressed, true, 100ms)
+  for time in [100ms, 400ms, 475ms] {
+    expect_frame(edit row, time, :shade, :number(100.0), :settled)
+  }
 }
