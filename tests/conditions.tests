@@ -1,8 +1,9 @@
-// Layers that need other states, or are blocked by them.
+// Layers that need other states, or are blocked by them. What that does to a hold is in
+// holds.tests.
 
 import layers { Layer }
 import ./helpers { Property, State, Widget, control_of, expect_frame, expect_settles, layer }
-import ./samples { blockable_button, new_checkbox }
+import ./samples { blockable_button }
 
 test "a disabled button ignores a hover and a tap, and shows the hover once it's enabled" {
   var button = blockable_button([:disabled])
@@ -78,22 +79,4 @@ test "a press whose own layer is blocked still counts in another layer's conditi
   button.set(:pressed, true, 0ms)
   expect_settles(edit button, 100ms, :ring, :number(0.0))
   expect button.frame(100ms).number(:scale) == 100.0
-}
-
-test "a combined layer enters and leaves by its own timings, whichever state changed" {
-  var checkbox = new_checkbox([:hovered])
-  checkbox.set(:checked, true, 0ms)
-  expect_frame(edit checkbox, 20ms, :shade, :number(35.0), :soon)
-  expect_settles(edit checkbox, 40ms, :shade, :number(60.0))
-
-  checkbox.set(:hovered, false, 100ms)
-  expect_frame(edit checkbox, 140ms, :shade, :number(55.0), :soon)
-  expect_settles(edit checkbox, 180ms, :shade, :number(50.0))
-}
-
-test "a layer that names more states doesn't outrank one that's declared later" {
-  combined = Layer { ..focus_ring(), needs: [:keyboard] }
-  var field =
-    new_ring(combined, [layer(:focused, [(:ring, :number(1.0))], 0ms, 0ms)], [:focused, :keyboard])
-  expect_frame(edit field, 0ms, :ring, :number(1.0), :settled)
 }
