@@ -95,6 +95,18 @@ test "two layers are accepted if their own states or either of their lists diffe
   }
 }
 
+test "a design with two faults is refused for its lowest layer's, and a condition's comes first" {
+  glowing = layer(:hovered, [(:glow, :number(1.0))], 1s, 1s)
+  needs_itself = Layer { ..glowing, needs: [:hovered] }
+  expect refusal(base, [needs_itself]) == "hovered has a layer that names hovered twice"
+
+  lower = Layer { ..glowing, state: :pressed }
+  expect refusal(base, [lower, conditional(:hovered, [:hovered], [])])
+    == "pressed sets glow, which has no base value"
+
+  expect refusal(base, [conditional(:hovered, [], []), glowing]) == "hovered has two layers"
+}
+
 test "a design may be empty" { expect refusal([], []) == "accepted" }
 
 test "states and properties can be named by text" {

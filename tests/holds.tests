@@ -1,6 +1,6 @@
 // Holds of layers that don't wait. Those of layers that do are in holds_with_waits.tests.
 
-import layers { Layer }
+import layers { Layer, NextFrame }
 import ./helpers { Property, State, Widget, control_of, expect_frame, expect_settles, layer }
 import ./samples { blockable_button, new_button, new_checkbox }
 
@@ -188,4 +188,22 @@ test "each of a state's layers has its own hold" {
   expect_frame(edit checkbox, 80ms, :shade, :number(80.0), :at(100ms))
   expect_frame(edit checkbox, 160ms, :shade, :number(20.0), :at(170ms))
   expect_settles(edit checkbox, 230ms, :shade, :number(50.0))
+}
+
+test "only a layer's own state starts its hold, and not one that it needs" {
+  (state, need, shade, next) = each(
+    (State.pressed, State.checked, 30.0, NextFrame.soon),
+    (State.checked, State.pressed, 0.0, NextFrame.settled),
+  )
+
+  held = Layer {
+    ..layer(state, [(:shade, :number(100.0))], 50ms, 50ms),
+    needs: [need],
+    hold: 200ms,
+  }
+
+  var checkbox = control_of([(:shade, :number(0.0))], [held], [:checked])
+  checkbox.set(:pressed, true, 1ms)
+  checkbox.set(:pressed, false, 4ms)
+  expect_frame(edit checkbox, 16ms, :shade, :number(shade), next)
 }

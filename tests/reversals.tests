@@ -172,6 +172,16 @@ test "a fill that's further from its target than transparent is isn't hurried" {
   expect_settles(edit item, 230ms, :fill, color("#000000"))
 }
 
+test "a fade whose alpha goes on falling isn't hurried" {
+  var item = item_of("#00000000", "#ff0000", "#ff000080")
+  item.set(:hovered, true, 0ms)
+  item.set(:selected, false, 0ms)
+  item.set(:hovered, false, 100ms)
+  item.set(:hovered, true, 120ms)
+  expect_frame(edit item, 120ms, :fill, color("#ff0000ad"), :soon)
+  expect_settles(edit item, 320ms, :fill, color("#ff000080"))
+}
+
 type Milliseconds = Int where 0 <= it <= 1000
 
 // How much red, green and blue a color adds to what's behind it, and then its alpha.

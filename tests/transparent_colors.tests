@@ -2,7 +2,7 @@
 // reversals.tests.
 
 import colors { Color }
-import ./helpers { State, Widget, rgba }
+import ./helpers { State, Widget, color, control_of, expect_frame, expect_settles, layer, rgba }
 import ./samples { item_of }
 
 type Position = Int where 0 <= it <= 2
@@ -38,4 +38,31 @@ test "the channels that a transparent color hides alter nothing that can be seen
       expect seen_at(items[0], later) == seen_at(items[1], later)
     }
   }
+}
+
+// The hover is halfway through fading out when the item is disabled, at 100ms.
+fn disabled_while_fading(disabled: Str) -> Widget {
+  var item = control_of(
+    [(:fill, color("#00000000"))],
+    [
+      layer(:hovered, [(:fill, color("#508cff"))], 200ms, 200ms),
+      layer(:disabled, [(:fill, color(disabled))], 200ms, 200ms),
+    ],
+    [:hovered],
+  )
+
+  item.set(:hovered, false, 0ms)
+  item.set(:disabled, true, 100ms)
+  item
+}
+
+test "two transparent colors are different targets if their hidden channels differ" {
+  var item = disabled_while_fading("#ffffff00")
+  expect_frame(edit item, 200ms, :fill, color("#508cff40"), :soon)
+  expect_settles(edit item, 300ms, :fill, color("#ffffff00"))
+}
+
+test "the same transparent color doesn't restart a fade" {
+  var item = disabled_while_fading("#00000000")
+  expect_settles(edit item, 200ms, :fill, color("#00000000"))
 }
