@@ -149,7 +149,7 @@ internal fn Design.names(self, state: State) -> Bool {
   @layers.any(layer => layer.names(state))
 }
 
-pub fn value_in<Property: Key + Copy + Owned>(
+internal fn value_in<Property: Key + Copy + Owned>(
   settings: [(Property, Value)],
   property: Property,
 ) -> Value? {

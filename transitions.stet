@@ -4,15 +4,15 @@ import ./timings { Timing }
 import ./values { Value }
 
 // A value is worked out from the time alone, so the frame rate has no effect on it.
-pub type Transition {
-  pub readonly from: Value,
-  pub readonly target: Value,
+internal type Transition {
+  internal readonly from: Value,
+  internal readonly target: Value,
   previous_target: Value,
-  pub readonly started: Duration,
-  pub readonly timing: Timing,
+  internal readonly started: Duration,
+  internal readonly timing: Timing,
 } where from.is_same_kind(target)
 
-pub fn Transition.at_rest(value: Value, now: Duration) -> Transition {
+internal fn Transition.at_rest(value: Value, now: Duration) -> Transition {
   Transition {
     from: value,
     target: value,
@@ -22,14 +22,14 @@ pub fn Transition.at_rest(value: Value, now: Duration) -> Transition {
   }
 }
 
-pub fn Transition.is_over(self, now: Duration) -> Bool {
+internal fn Transition.is_over(self, now: Duration) -> Bool {
   // It lasts for all of its timing. Microseconds are added, since a sum of Durations is clamped.
   claim result == (now.micros() >= @started.micros() + @timing.duration.micros())
 
   now - @started >= @timing.duration
 }
 
-pub fn Transition.value_at(self, now: Duration) -> Value {
+internal fn Transition.value_at(self, now: Duration) -> Value {
   claim result.is_same_kind(@target)
   claim result.is_between(@from, @target)
   claim if now - @started >= @timing.duration { result == @target }
@@ -43,7 +43,7 @@ pub fn Transition.value_at(self, now: Duration) -> Value {
 }
 
 // Heads for a target from wherever the value is now. If it's the same target, nothing changes.
-pub fn Transition.head_for(edit self, target: Value, timing: Timing, now: Duration) {
+internal fn Transition.head_for(edit self, target: Value, timing: Timing, now: Duration) {
   require target.is_same_kind(@target)
 
   claim @target == target
@@ -60,33 +60,30 @@ pub fn Transition.head_for(edit self, target: Value, timing: Timing, now: Durati
 
   // A number that turns back midway to its previous target is hurried.
   claim if target == old @previous_target
-      and @from.is_midway(target, old @target)
+      and @from.is_midway(old @target, target)
       and 1ms <= timing.duration <= 24h * 365 {
     @timing.duration < timing.duration
   }
 
   if target == @target { return }
 
-  from = @value_at(now)
-  if from == target {
+  shown = @value_at(now)
+  if shown == target {
     self = Transition.at_rest(target, now)
     return
   }
 
-  // Turning back takes as much of the time as there is of the way. A transition that had arrived
+  // A reversal takes as much of the time as it has left of the way. A transition that had arrived
   // has all of the way to go.
-  turns_back = target == @previous_target and values.turns_round(@target, target, from)
+  given_up = @target
+  is_reversal = target == @previous_target and shown.turns_round(given_up, target)
 
   self = Transition {
-    from,
+    from: shown,
     target,
-    previous_target: @target,
+    previous_target: given_up,
     started: now,
-    timing: if turns_back {
-      timing.shortened(values.share_left(@target, target, from))
-    } else {
-      timing
-    },
+    timing: if is_reversal { timing.shortened(shown.share_left(given_up, target)) } else { timing },
   }
 }
 
@@ -111,10 +108,6 @@ internal spec fn Transition.turned_toward(
     target,
     previous_target: @target,
     started: now,
-    timing: if is_reversal {
-      timing.shortened(values.share_left(@target, target, shown))
-    } else {
-      timing
-    },
+    timing: if is_reversal { timing.shortened(shown.share_left(@target, target)) } else { timing },
   }
 }

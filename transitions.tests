@@ -106,7 +106,7 @@ test "a color that comes straight back always turns round" (
 ) {
   from = Value.color(rgba(a))
   to = Value.color(rgba(b))
-  expect values.turns_round(to, from, values.mix(from, to, progress))
+  expect values.mix(from, to, progress).turns_round(to, from)
 }
 
 // The model's numbers are small, and its timings are short.

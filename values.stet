@@ -15,7 +15,7 @@ internal fn Value.is_same_kind(self, other: Value) -> Bool {
 }
 
 // Returns the value that's part of the way from one value to another.
-pub fn mix(from: Value, to: Value, progress: Fraction) -> Value {
+internal fn mix(from: Value, to: Value, progress: Fraction) -> Value {
   require from.is_same_kind(to)
 
   claim result.is_same_kind(to)
@@ -78,43 +78,48 @@ fn mix_channels(from: u8, to: u8, progress: F64) -> u8 {
   u8(rounded)
 }
 
-// Whether a value that was heading for `given_up` has to turn round to reach `to`. A color does if
-// none of its channels would carry on the same way. Nobody can see a transparent target's red,
-// green or blue, so then alpha alone decides.
-pub fn turns_round(given_up: Value, to: Value, current: Value) -> Bool {
-  require given_up.is_same_kind(to), current.is_same_kind(to)
+// Whether a value that was heading for `given_up` has to turn round to reach `target`.
+internal fn Value.turns_round(self, given_up: Value, target: Value) -> Bool {
+  require @is_same_kind(target), given_up.is_same_kind(target)
 
-  claim result == current.is_turning(given_up, to)
+  claim result == @is_turning(given_up, target)
 
-  match (current, given_up, to) {
+  match (self, given_up, target) {
     (:number(x), :number(a), :number(b)) => min(a, b) <= x <= max(a, b)
-    (:color(x), :color(a), :color(b)) if a.alpha() == 0 or b.alpha() == 0 =>
-      channel_turns_round(a.alpha(), b.alpha(), x.alpha())
-    (:color(x), :color(a), :color(b)) => channel_turns_round(a.red(), b.red(), x.red())
-      and channel_turns_round(a.green(), b.green(), x.green())
-      and channel_turns_round(a.blue(), b.blue(), x.blue())
-      and channel_turns_round(a.alpha(), b.alpha(), x.alpha())
+    (:color(x), :color(a), :color(b)) => color_turns_round(x, a, b)
     else => panic("a number has no way to a color")
   }
 }
 
-fn channel_turns_round(given_up: u8, to: u8, current: u8) -> Bool {
-  min(given_up, to) <= current <= max(given_up, to)
+// A color turns round if none of its channels would carry on the same way. Its red, green and blue
+// only count if they can be seen in both targets.
+fn color_turns_round(shown: Color, given_up: Color, target: Color) -> Bool {
+  alpha_turns = channel_turns_round(shown.alpha(), given_up.alpha(), target.alpha())
+  hue_turns = channel_turns_round(shown.red(), given_up.red(), target.red())
+    and channel_turns_round(shown.green(), given_up.green(), target.green())
+    and channel_turns_round(shown.blue(), given_up.blue(), target.blue())
+
+  hue_is_hidden = given_up.alpha() == 0 or target.alpha() == 0
+  alpha_turns and (hue_turns or hue_is_hidden)
 }
 
-// Returns how much of the way from `from` to `to` is left for a value that's now `current`. If it's
-// at least as far off as `from` is, that's all of it.
-pub fn share_left(from: Value, to: Value, current: Value) -> Fraction {
-  require from.is_same_kind(to), current.is_same_kind(to)
+fn channel_turns_round(shown: u8, given_up: u8, target: u8) -> Bool {
+  min(given_up, target) <= shown <= max(given_up, target)
+}
+
+// Returns how much of the way from `given_up` to `target` a value has left. If it's at least as far
+// off as `given_up` is, that's all of it.
+internal fn Value.share_left(self, given_up: Value, target: Value) -> Fraction {
+  require @is_same_kind(target), given_up.is_same_kind(target)
 
   claim never panics
-  claim if current.is_midway(to, from) { result <= 0.99 } by {
-    prove 1e-10 <= distance(from, to) <= 1e10
-    prove distance(current, to) <= 0.985 * distance(from, to)
+  claim if @is_midway(given_up, target) { result <= 0.99 } by {
+    prove 1e-10 <= distance(given_up, target) <= 1e10
+    prove distance(self, target) <= 0.985 * distance(given_up, target)
   }
 
-  left = distance(current, to)
-  whole = distance(from, to)
+  left = distance(self, target)
+  whole = distance(given_up, target)
   if left < whole { left / whole } else { 1.0 }
 }
 
@@ -166,18 +171,18 @@ internal spec fn Value.is_between(self, from: Value, to: Value) -> Bool {
 spec fn lies_between(x: Int, a: Int, b: Int) -> Bool { a <= x <= b or b <= x <= a }
 
 // Whether a value lies between its two targets. If either is transparent, only its alpha has to.
-internal spec fn Value.is_turning(self, given_up: Value, to: Value) -> Bool {
-  match (self, given_up, to) {
+internal spec fn Value.is_turning(self, given_up: Value, target: Value) -> Bool {
+  match (self, given_up, target) {
     (:color(x), :color(a), :color(b)) if min(a.alpha(), b.alpha()) == 0 =>
       lies_between(x.alpha(), a.alpha(), b.alpha())
-    else => @is_between(given_up, to)
+    else => @is_between(given_up, target)
   }
 }
 
 // Whether a number, or some channel of a color, has to rise to reach either target, or has to fall.
 // If either is transparent, that channel has to be alpha.
-internal spec fn Value.heads_the_same_way(self, first: Value, second: Value) -> Bool {
-  match (self, first, second) {
+internal spec fn Value.heads_the_same_way(self, given_up: Value, target: Value) -> Bool {
+  match (self, given_up, target) {
     (:number(x), :number(a), :number(b)) => (x < a and x < b) or (x > a and x > b)
     (:color(x), :color(a), :color(b)) if min(a.alpha(), b.alpha()) == 0 =>
       is_same_way(a.alpha() - x.alpha(), b.alpha() - x.alpha())
@@ -191,14 +196,14 @@ internal spec fn Value.heads_the_same_way(self, first: Value, second: Value) -> 
 
 spec fn is_same_way(a: Int, b: Int) -> Bool { (a > 0 and b > 0) or (a < 0 and b < 0) }
 
-// Whether a number has come at most 98% of the way from one to another. The limits on their sizes
-// let the prover follow the rounding.
-internal spec fn Value.is_midway(self, from: Value, to: Value) -> Bool {
-  (:number(x), :number(a), :number(b)) = (self, from, to) else return false
+// Whether a number has at most 98% of the way from `given_up` to `target` left. The limits on their
+// sizes let the prover follow the rounding.
+internal spec fn Value.is_midway(self, given_up: Value, target: Value) -> Bool {
+  (:number(x), :number(a), :number(b)) = (self, given_up, target) else return false
 
-  @is_between(from, to)
-    and (x - a).abs() <= 0.98 * (b - a).abs()
+  @is_between(given_up, target)
+    and (x - b).abs() <= 0.98 * (a - b).abs()
     and a.abs() <= 1e9
     and b.abs() <= 1e9
-    and (b - a).abs() >= 0.001
+    and (a - b).abs() >= 0.001
 }

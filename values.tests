@@ -24,15 +24,15 @@ test "a mix of colors starts and ends exactly" (a: [u8; 4], b: [u8; 4]) {
 }
 
 test "the share that's left is measured by distance, and is never more than all" {
-  expect share_left(:number(100.0), :number(0.0), :number(25.0)) == 0.25
-  expect share_left(:number(100.0), :number(0.0), :number(-300.0)) == 1.0
-  expect share_left(:number(-F64.max_value()), :number(F64.max_value()), :number(0.0)) == 0.5
-  expect share_left(color("#c80000"), color("#000000"), color("#320000")) == 0.25
-  expect share_left(color("#ff800080"), color("transparent"), color("#ff800020")) == 0.25
-  expect share_left(color("#ff000000"), color("#00ff0000"), color("#80800000")) == 1.0
+  expect Value.number(25.0).share_left(:number(100.0), :number(0.0)) == 0.25
+  expect Value.number(-300.0).share_left(:number(100.0), :number(0.0)) == 1.0
+  expect Value.number(0.0).share_left(:number(-F64.max_value()), :number(F64.max_value())) == 0.5
+  expect color("#320000").share_left(color("#c80000"), color("#000000")) == 0.25
+  expect color("#ff800020").share_left(color("#ff800080"), color("transparent")) == 0.25
+  expect color("#80800000").share_left(color("#ff000000"), color("#00ff0000")) == 1.0
 }
 
 test "each channel counts the same toward a distance" {
   part = each("#960000", "#009600", "#000096", "#00000069")
-  expect share_left(color("#c8c8c8"), color("#000000"), color(part)) == 0.25
+  expect color(part).share_left(color("#c8c8c8"), color("#000000")) == 0.25
 }
