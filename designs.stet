@@ -36,8 +36,8 @@ pub type Design<State: Key + Copy + Owned, Property: Key + Copy + Owned> {
 
 pub type DesignError<State: Key + Copy + Owned, Property: Key + Copy + Owned> =
   | repeated_base(Property)
-  | repeated_state(State)
-  | repeated_condition(State)
+  | repeated_state(State)      // Two of its layers have equal waits, and no needs or blocks.
+  | repeated_condition(State)  // Two have equal waits, and the same needs or blocks.
   | repeated_property(State, Property)
   | no_base(State, Property)
   | wrong_kind(State, Property)
@@ -75,11 +75,7 @@ pub fn Design.new(
   for index, layer in layers {
     if layer.repeated_name() is some(state) { fail :named_twice(layer.state, state) }
     if layers[..index].any(lower => lower.has_same_condition_and_wait(layer)) {
-      if layer.needs.is_empty() and layer.blocked_by.is_empty() {
-        fail :repeated_state(layer.state)
-      }
-
-      fail :repeated_condition(layer.state)
+      fail layer.duplicate_error()
     }
 
     layer.check_against(base)
@@ -110,6 +106,12 @@ fn Layer.has_same_condition_and_wait(self, other: Layer<State, Property>) -> Boo
     and @wait == other.wait
     and are_same_states(@needs, other.needs)
     and are_same_states(@blocked_by, other.blocked_by)
+}
+
+// Both errors are the same fault. A message only speaks of a condition if the designer wrote one.
+fn Layer.duplicate_error(self) -> DesignError<State, Property> {
+  is_plain = @needs.is_empty() and @blocked_by.is_empty()
+  if is_plain { :repeated_state(@state) } else { :repeated_condition(@state) }
 }
 
 fn are_same_states<State: Key + Copy + Owned>(first: [State], second: [State]) -> Bool {
