@@ -206,7 +206,7 @@ pub fn Control.set(edit self, state: State, is_on: Bool, now: Duration) {
 
   // While a state is blocked, its coming and going make no difference to what's shown.
   claim if @design.blocks(state, old @states_on) { @has_same_future(old self) } by {
-    future_is_kept_on_arrival(old self, self)
+    future_is_kept(old self, self)
   }
 
   claim @now == max(old @now, now)

@@ -20,37 +20,17 @@ proof fn stays_between_deadlines<State: Key + Copy + Owned, Property: Key + Copy
   }
 }
 
-// Two controls that agree at one moment go on agreeing.
+// Two controls that agree at one moment go on agreeing, even if one has yet to pick its targets
+// for that moment.
 proof fn future_is_kept<State: Key + Copy + Owned, Property: Key + Copy + Owned>(
   before: Control<State, Property>,
   after: Control<State, Property>,
 ) {
   require identical(after.design, before.design), after.presences == before.presences
   require before.now <= after.now
-  require every position, track in after.tracks {
-    identical(track, before.track_at(position, after.now))
+  require every position in 0..after.tracks.size {
+    identical(after.track_at(position, after.now), before.track_at(position, after.now))
   }
-
-  claim after.has_same_future(before)
-
-  prove every position in 0..after.tracks.size {
-    every time: Duration {
-      if after.now <= time {
-        identical(after.track_at(position, time), before.track_at(position, time))
-      }
-    }
-  } by {
-    agree_at(before, after, position, time)
-  }
-}
-
-// That's so even if one of them has yet to pick its targets for that moment.
-proof fn future_is_kept_on_arrival<State: Key + Copy + Owned, Property: Key + Copy + Owned>(
-  before: Control<State, Property>,
-  after: Control<State, Property>,
-) {
-  require identical(after.design, before.design), after.presences == before.presences
-  require before.now <= after.now, after.has_arrived_from(before)
 
   claim after.has_same_future(before)
 
