@@ -8,12 +8,13 @@ pub module
 
 import ./controls
 import ./designs
+import ./frames
 import ./timings
 import ./values
 
 pub type Control<State, Property> = controls.Control<State, Property>
-pub type Frame<Property> = controls.Frame<Property>
-pub type NextFrame = controls.NextFrame
+pub type Frame<Property> = frames.Frame<Property>
+pub type NextFrame = frames.NextFrame
 
 pub type Design<State, Property> = designs.Design<State, Property>
 pub type Layer<State, Property> = designs.Layer<State, Property>

@@ -1,8 +1,9 @@
 // Laws about several calls, each stated on a function that makes them. This file is only here for
 // its proofs, and the package's users can't import it.
 
-import ./controls { Control, Frame }
+import ./controls { Control }
 import ./designs { Design }
+import ./frames { Frame }
 import ./timings { Length }
 
 // A new control's first frame has the values of the states that it was given, and nothing moves.
