@@ -184,15 +184,15 @@ pub fn Control.set(edit self, state: State, is_on: Bool, now: Duration) {
   // No change cuts a hold short. Only another state can drop one, and only before the layer shows.
   claim every i, presence in @presences {
     presence.held_until >= (old @presences)[i].held_until
-      or (@design.layers[i].state != state and not (old self).counts(i, @now))
+      or (@design.layers[i].state != state and not (old self).is_active_at(i, @now))
   }
 
   // A block that comes on, or a need that goes off, never brings a layer on, now or later.
   claim every i, layer in @design.layers {
     if (if is_on { layer.blocked_by } else { layer.needs }).has(state)
-        and not (old self).counts(i, @now) {
+        and not (old self).is_active_at(i, @now) {
       every time: Duration {
-        if @now <= time { not @counts(i, time) }
+        if @now <= time { not @is_active_at(i, time) }
       }
     }
   }
@@ -263,7 +263,7 @@ pub fn Control.frame(edit self, now: Duration) -> Frame<Property> {
   claim every position, track in @tracks { identical(track, (old self).track_at(position, @now)) }
   claim @has_same_future(old self) by { future_is_kept(old self, self) }
 
-  // A layer counts for as long as it's met and has waited, or is held, and no longer.
+  // A layer is active for as long as it's met and has waited, or is held, and no longer.
   claim @is_on_course()
 
   // Frames are asked for while something moves, and otherwise before any layer comes or goes.

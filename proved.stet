@@ -79,7 +79,7 @@ pub fn start_waiting(
   proved require every i, layer in control.design.layers {
     if layer.names(state) {
       not layer.is_met_by(control.states_on)
-        and not control.counts(i, began)
+        and not control.is_active_at(i, began)
         and later < began + layer.wait
     }
   }
@@ -139,13 +139,13 @@ pub fn tap(
   claim every i, layer in control.design.layers {
     if layer.state == state and layer.is_met_by((old control).states_on + [state]) {
       every time: Duration {
-        start = if result.counts(i, pressed) or result.counts(i, released) {
+        start = if result.is_active_at(i, pressed) or result.is_active_at(i, released) {
           pressed
         } else {
           released
         }
 
-        if released <= time < start + layer.hold { control.counts(i, time) }
+        if released <= time < start + layer.hold { control.is_active_at(i, time) }
       }
     }
   }
@@ -164,9 +164,9 @@ pub fn stay_active(
   now: Duration,
 ) -> Control<Int, Int> {
   claim every i, layer in control.design.layers {
-    if result.counts(i, result.now) and layer.is_met_by(control.states_on) {
+    if result.is_active_at(i, result.now) and layer.is_met_by(control.states_on) {
       every time: Duration {
-        if result.now <= time { control.counts(i, time) }
+        if result.now <= time { control.is_active_at(i, time) }
       }
     }
   }
@@ -176,7 +176,7 @@ pub fn stay_active(
   for (state, is_on) in changes {
     invariant control.design == drawn.design and control.now == drawn.now
     invariant every i in 0..control.design.layers.size {
-      if drawn.counts(i, drawn.now) { control.skips_wait(i) }
+      if drawn.is_active_at(i, drawn.now) { control.skips_wait(i) }
     }
 
     control.set(state, is_on, now)

@@ -76,13 +76,13 @@ internal proof fn arrive_together(
   }
 }
 
-// Two controls keep pace for as long as the same layers count in both.
+// Two controls keep pace for as long as the same layers are active in both.
 internal proof fn keep_pace(before: Control<Int, Int>, after: Control<Int, Int>, until: Duration) {
   require identical(after.design, before.design), before.now <= after.now <= until
   require after.has_arrived_from(before)
   require every i in 0..after.presences.size {
     every time: Duration {
-      if after.now <= time < until { after.counts(i, time) == before.counts(i, time) }
+      if after.now <= time < until { after.is_active_at(i, time) == before.is_active_at(i, time) }
     }
   }
 
@@ -98,7 +98,7 @@ internal proof fn keep_pace(before: Control<Int, Int>, after: Control<Int, Int>,
   }
 }
 
-// So a frame finds their tracks the same, if the same layers count at its own time too.
+// So a frame finds their tracks the same, if the same layers are active at its own time too.
 internal proof fn show_the_same(
   before: Control<Int, Int>,
   after: Control<Int, Int>,
@@ -108,7 +108,7 @@ internal proof fn show_the_same(
   require after.has_arrived_from(before)
   require every i in 0..after.presences.size {
     every time: Duration {
-      if after.now <= time <= now { after.counts(i, time) == before.counts(i, time) }
+      if after.now <= time <= now { after.is_active_at(i, time) == before.is_active_at(i, time) }
     }
   }
 

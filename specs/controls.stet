@@ -3,15 +3,15 @@
 part of controls
 
 spec fn Control.active_at(self, time: Duration) -> [Bool] {
-  @presences.map(presence => presence.counts_at(time))
+  @presences.map(presence => presence.is_active_at(time))
 }
 
-spec fn Presence.counts_at(self, time: Duration) -> Bool {
+spec fn Presence.is_active_at(self, time: Duration) -> Bool {
   if @is_met { @waits_until <= time } else { time < @held_until }
 }
 
-internal spec fn Control.counts(self, layer: Int, time: Duration) -> Bool {
-  @presences.get(layer) is some(presence) and presence.counts_at(time)
+internal spec fn Control.is_active_at(self, layer: Int, time: Duration) -> Bool {
+  @presences.get(layer) is some(presence) and presence.is_active_at(time)
 }
 
 // Whether a layer is past its wait, or would be if its condition returned now.
