@@ -5,51 +5,9 @@ part proofs/controls, specs/controls
 
 import ./designs { Design }
 import ./frames { Frame, NextFrame }
-import ./timings { Length }
+import ./presences { Presence }
 import ./transitions { Transition }
 import ./values { Value }
-
-// Whether a layer's condition is met, and when its latest wait and its latest hold end.
-type Presence {
-  is_met: Bool,
-  waits_until: Duration,
-  held_until: Duration,
-
-  // The latest press had to wait. Its hold only comes into play once the condition ends.
-  defers_hold: Bool = false,
-}
-
-fn Presence.is_waiting(self, now: Duration) -> Bool { @is_met and now < @waits_until }
-
-// A hold only matters once the condition has ended, since a layer that's held never has to wait.
-fn Presence.is_held(self, now: Duration) -> Bool { not @is_met and now < @held_until }
-
-fn Presence.is_active(self, now: Duration) -> Bool {
-  (@is_met and @waits_until <= now) or @is_held(now)
-}
-
-// Returns when a wait will end, or a layer that's only being held will let go.
-fn Presence.deadline(self, now: Duration) -> Duration? {
-  if @is_waiting(now) { @waits_until } else if @is_held(now) { @held_until } else { none }
-}
-
-// Starts the hold for a press that has met the condition, unless the layer has yet to show.
-fn Presence.press(edit self, hold: Length, now: Duration) {
-  @defers_hold = @is_waiting(now)
-  if not @defers_hold { @held_until = now + hold }
-}
-
-// A deferred hold counts from the end of the wait. Before then a release is a tap, which is held
-// from now. Any other change drops the press, and clears the hold that was left if it was released
-// and pressed again at one instant.
-fn Presence.end_condition(edit self, is_release: Bool, hold: Length, now: Duration) {
-  if @defers_hold {
-    is_dropped = @is_waiting(now) and not is_release
-    @held_until = if is_dropped { now } else { min(now, @waits_until) + hold }
-  }
-
-  @is_met = false
-}
 
 // `layer` is the one that the target came from, whose timing may be needed when it leaves.
 type Track { layer: Size?, transition: Transition }
@@ -60,28 +18,16 @@ pub type Control<State: Key + Copy + Owned, Property: Key + Copy + Owned> {
   internal readonly states_on: List<State>,  // Just those that some layer names.
   presences: List<Presence>,                 // One for each layer.
   tracks: List<Track>,                       // One for each property.
-
-  // For each layer, whether its condition has ended since the targets were last picked.
-  just_ended: List<Bool>,
 }
-  claim @just_ended.size == @design.layers.size
   claim @presences.size == @design.layers.size and @tracks.size == @design.base.size
   claim every position, track in @tracks {
     track.suits(@design, position) and track.transition.started <= @now
   }
-  claim every i, presence in @presences { presence.held_until <= @now + @design.layers[i].hold }
-  claim every i, presence in @presences { presence.waits_until <= @now + @design.layers[i].wait }
   claim every i, presence in @presences {
-    if presence.defers_hold {
-      @design.layers[i].wait > 0ms
-        and presence.held_until <= presence.waits_until + @design.layers[i].hold
-    }
-  }
-  claim every presence in @presences {
-    if @now < presence.waits_until and not presence.defers_hold { presence.held_until <= @now }
+    presence.suits(@design.layers[i].wait, @design.layers[i].hold, @now)
   }
   claim every i, presence in @presences {
-    presence.is_met == @design.layers[i].is_met_by(@states_on)
+    (presence is :met(_)) == @design.layers[i].is_met_by(@states_on)
   }
 
 // Makes a control that has already settled in these states. Times may count from any fixed start.
@@ -92,12 +38,17 @@ pub fn Control.new(
 ) -> Control<State, Property> {
   claim never panics
   claim result.design == design and result.now == now
-  claim every presence in result.presences {
-    presence.held_until <= now and presence.waits_until <= now and not presence.defers_hold
+  claim every i, layer in design.layers {
+    (result.presences[i] is :met(_)) == layer.is_met_by(states)
   }
 
-  claim every has_ended in result.just_ended { not has_ended }
-  claim every i, layer in design.layers { result.presences[i].is_met == layer.is_met_by(states) }
+  // No layer is waiting or held, and no condition has only just ended.
+  claim every presence in result.presences {
+    presence.hold_end() <= now
+      and presence.comes_or_goes_at() <= now
+      and presence is not :just_ended(_, _)
+  }
+
   claim every state: State {
     result.states_on.has(state) == (states.has(state) and design.names(state))
   }
@@ -111,101 +62,32 @@ pub fn Control.new(
     Track { layer: winner.layer, transition: Transition.at_rest(winner.value, now) }
   })
 
-  presences = active.map(is_met => Presence { is_met, waits_until: now, held_until: now })
-  just_ended = List.filled(presences.size, false)
-  Control { design, now, states_on, presences, tracks, just_ended }
+  presences = active.map(is_met => Presence.at_rest(is_met, now))
+  Control { design, now, states_on, presences, tracks }
 }
 
 // Turns a state on or off. This moves the control's time, even if no layer names the state.
 pub fn Control.set(edit self, state: State, is_on: Bool, now: Duration) {
   claim never panics
   claim terminates
-  claim @design == old @design
-  claim @states_on.has(state)
-    == if @design.names(state) { is_on } else { (old @states_on).has(state) }
-  claim every other: State {
-    other == state or @states_on.has(other) == (old @states_on).has(other)
-  }
+  claim @design == old @design and @now == max(old @now, now)
 
-  // Their order depends on nothing but the changes, so earlier frames leave no trace in it.
-  claim @states_on == match (@states_on.has(state), (old @states_on).has(state)) {
-    (true, false) => old @states_on + [state]
-    (false, true) => (old @states_on).filter(other => other != state)
-    else => old @states_on
-  }
+  // What it does to the states, and to each layer's wait and hold.
+  claim @has_switched(state, is_on, old self)
+  claim @has_told_each_layer(state, old self)
+  claim @cuts_no_hold_short(state, old self)
+  claim @activates_no_blocked_layer(state, is_on, old self)
 
-  // A wait starts when a condition comes to be met after a break, unless the layer is still held.
-  // Nothing else moves the end of it.
-  claim every i, layer in @design.layers {
-    @presences[i].waits_until
-      == if @is_met_afresh(i, old self) {
-        if @now < (old @presences)[i].held_until { @now } else { @now + layer.wait }
-      } else {
-        (old @presences)[i].waits_until
-      }
-  }
-
-  // It's only a break if time moves on, or a frame is drawn, before the condition returns.
-  claim every i, presence in @presences {
-    @just_ended[i]
-      == (((old @presences)[i].is_met and not presence.is_met)
-        or ((old @just_ended)[i] and @now == old @now))
-  }
-
-  // A press defers its hold if the layer is waiting.
-  claim every i, presence in @presences {
-    @presences[i].defers_hold
-      == if @is_pressed(i, state, old self) {
-        @now < presence.waits_until
-      } else {
-        @still_defers(i, old self)
-      }
-  }
-
-  // A hold counts from the press. If it's deferred, it counts from the end of the wait or from the
-  // release, unless another state drops it first. Nothing else moves the end of it.
-  claim every i, presence in @presences {
-    presence.held_until
-      == if @is_pressed(i, state, old self) and not presence.defers_hold {
-        @now + @design.layers[i].hold
-      } else if presence.defers_hold and (old @presences)[i].is_met and not presence.is_met {
-        if presence.waits_until <= @now {
-          presence.waits_until + @design.layers[i].hold
-        } else if @design.layers[i].state == state {
-          @now + @design.layers[i].hold
-        } else {
-          @now
-        }
-      } else {
-        (old @presences)[i].held_until
-      }
-  }
-
-  // No change cuts a hold short. Only another state can drop one, and only before the layer shows.
-  claim every i, presence in @presences {
-    presence.held_until >= (old @presences)[i].held_until
-      or (@design.layers[i].state != state and not (old self).is_active_at(i, @now))
-  }
-
-  // A block that comes on, or a need that goes off, never brings a layer on, now or later.
-  claim every i, layer in @design.layers {
-    if (if is_on { layer.blocked_by } else { layer.needs }).has(state)
-        and not (old self).is_active_at(i, @now) {
-      every time: Duration {
-        if @now <= time { not @is_active_at(i, time) }
-      }
-    }
-  }
-
-  // While a state is blocked, its coming and going make no difference to what's shown.
-  claim if @design.blocks(state, old @states_on) { @has_same_future(old self) } by {
-    future_is_kept(old self, self)
-  }
-
-  claim @now == max(old @now, now)
+  // The properties only move on to this time.
   claim @continues_from(old self)
   claim @restarts_only_what_changed(old self)
   claim @has_arrived_from(old self)
+
+  // While a state is blocked, its coming and going make no difference to what's shown.
+  claim if @design.blocks(state, old @states_on) { @has_same_future(old self) } by {
+    are_active_together(old self, self)
+    future_is_kept(old self, self)
+  }
 
   @advance(now)
   if @states_on.has(state) == is_on or not @design.names(state) { return }
@@ -217,22 +99,12 @@ pub fn Control.set(edit self, state: State, is_on: Bool, now: Duration) {
     if not layer.names(state) { continue }
 
     edit presence = @presences[index]
-    if layer.is_met(@states_on) == presence.is_met { continue }
-
-    if presence.is_met {
-      presence.end_condition(layer.state == state, layer.hold, @now)
-      @just_ended[index] = true
-      continue
+    is_own_state = layer.state == state
+    presence = if layer.is_met(@states_on) {
+      presence.after_meeting(is_own_state, layer.wait, layer.hold, @now)
+    } else {
+      presence.after_ending(is_own_state, layer.hold, @now)
     }
-
-    // A condition that ends and returns at one instant has had no break.
-    if not @just_ended[index] {
-      presence.waits_until = if presence.is_held(@now) { @now } else { @now + layer.wait }
-      presence.defers_hold = false
-    }
-
-    presence.is_met = true
-    if layer.state == state { presence.press(layer.hold, @now) }
   }
 }
 
@@ -241,8 +113,8 @@ pub fn Control.set(edit self, state: State, is_on: Bool, now: Duration) {
 pub fn Control.frame(edit self, now: Duration) -> Frame<Property> {
   claim never panics
   claim terminates
-  claim @design == old @design and @states_on == old @states_on and @presences == old @presences
-  claim every has_ended in @just_ended { not has_ended }
+  claim @design == old @design and @states_on == old @states_on
+  claim @has_ended_instant_of(old self)
   claim result.values.size == @design.base.size
   claim every position, (property, _) in result.values { property == @design.base[position].0 }
 
@@ -272,7 +144,7 @@ pub fn Control.frame(edit self, now: Duration) -> Frame<Property> {
   claim if result.next is :at(time) {
     @now < time
       and (@active_at(time) != @active_at(@now)
-        or any presence in @presences { presence.is_met and presence.waits_until == time })
+        or any presence in @presences { presence is :met(_) and presence.wait_end() == time })
   }
 
   claim every time: Duration {
@@ -281,8 +153,8 @@ pub fn Control.frame(edit self, now: Duration) -> Frame<Property> {
 
   // No wait is slept through, even if its end will change nothing. So none is left once settled.
   claim every presence in @presences {
-    if presence.is_met and @now < presence.waits_until {
-      not result.next.sleeps_through(presence.waits_until)
+    if presence is :met(_) and presence.wait_end() is some(time) and @now < time {
+      not result.next.sleeps_through(time)
     }
   }
 
@@ -298,10 +170,14 @@ pub fn Control.frame(edit self, now: Duration) -> Frame<Property> {
     every position, (_, value) in result.values {
       @design.is_target(position, @design.met_by(@states_on), value)
     }
+  } by {
+    prove @active_at(@now) == @design.met_by(@states_on)
   }
 
   @advance(now)
+  proof are_active_together(old self, self)
   @retarget()
+  proof are_active_together(old self, self)
 
   var values = List<(Property, Value)>()
   for position, track in @tracks {
@@ -316,20 +192,23 @@ pub fn Control.frame(edit self, now: Duration) -> Frame<Property> {
 fn Control.advance(edit self, now: Duration) {
   claim @now == max(old @now, now)
   claim if now <= old @now { identical(self, old self) }
-  claim if old @now < now {
-    every has_ended in @just_ended { not has_ended }
-  }
-
+  claim if old @now < now { @has_ended_instant_of(old self) }
   claim @restarts_only_what_changed(old self)
   claim @has_arrived_from(old self)
 
   while @now < now {
     decreases now.micros() - @now.micros()
     invariant (old @now) <= @now and @has_arrived_from(old self)
+    invariant if old @now < @now {
+      @has_ended_instant_of(old self)
+    } else {
+      identical(self, old self)
+    }
 
     // Stopping at each deadline starts its transitions on time, however late the frame is.
     spec from = @now
     @retarget()
+    proof are_active_together(old self, self)
     @now = min(@next_deadline() else now, now)
 
     prove every position in 0..@tracks.size {
@@ -340,17 +219,25 @@ fn Control.advance(edit self, now: Duration) {
   }
 }
 
+// Ends this instant's changes, and points each property at its target.
 fn Control.retarget(edit self) {
   claim @is_on_course()
-  claim every has_ended in @just_ended { not has_ended }
+  claim @has_ended_instant_of(old self)
   claim @continues_from(old self)
   claim @restarts_only_what_changed(old self)
   claim every position, track in @tracks {
     identical(track, (old self).steered(position, (old @tracks)[position], @now))
   }
 
-  @just_ended.fill(false)
-  active = @presences.map(presence => presence.is_active(@now))
+  var active = List.filled(@presences.size, false)
+  for index, edit presence in @presences {
+    presence.end_instant()
+    active[index] = presence.is_active(@now)
+  }
+
+  prove active == @active_at(@now)
+  prove active == (old self).active_at(@now)
+
   for position, edit track in @tracks {
     winner = @design.winner(position, active)
     track.transition.head_for(winner.value, @design.timing(track.layer, winner.layer), @now)
@@ -359,7 +246,33 @@ fn Control.retarget(edit self) {
 }
 
 fn Control.next_deadline(self) -> Duration? {
-  @presences.filter_map(presence => presence.deadline(@now)).min()
+  claim if result is some(time) {
+    @now < time and any presence in @presences { presence.comes_or_goes_at() == time }
+  }
+
+  claim every presence in @presences {
+    if @now < presence.comes_or_goes_at() {
+      result is some(time) and time <= presence.comes_or_goes_at()
+    }
+  }
+
+  // Every deadline is later than now, so now can stand for none. An optional here is slower.
+  var soonest = @now
+  for index, presence in @presences {
+    invariant @now <= soonest
+    invariant soonest == @now or any i in 0..index { @presences[i].comes_or_goes_at() == soonest }
+    invariant every i in 0..index {
+      if @now < @presences[i].comes_or_goes_at() {
+        @now < soonest <= @presences[i].comes_or_goes_at()
+      }
+    }
+
+    if presence.deadline(@now) is some(time) and (soonest == @now or time < soonest) {
+      soonest = time
+    }
+  }
+
+  if soonest == @now { none } else { soonest }
 }
 
 fn Control.next_frame(self) -> NextFrame {

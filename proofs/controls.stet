@@ -8,7 +8,9 @@ proof fn stays_between_deadlines<State: Key + Copy + Owned, Property: Key + Copy
   to: Duration,
 ) {
   require 0 <= position < control.tracks.size, control.now <= from < to
-  require every presence in control.presences { to <= (presence.deadline(from) else to) }
+  require every presence in control.presences {
+    presence.comes_or_goes_at() <= from or to <= presence.comes_or_goes_at()
+  }
 
   decreases to.micros() - from.micros()
 
@@ -20,13 +22,23 @@ proof fn stays_between_deadlines<State: Key + Copy + Owned, Property: Key + Copy
   }
 }
 
+// Whether an instant has ended makes no difference to which layers are active.
+internal proof fn are_active_together<State: Key + Copy + Owned, Property: Key + Copy + Owned>(
+  before: Control<State, Property>,
+  after: Control<State, Property>,
+) {
+  require after.has_same_waits_and_holds(before)
+
+  claim every time: Duration { identical(after.active_at(time), before.active_at(time)) }
+}
+
 // Two controls that agree at one moment go on agreeing, even if one has yet to pick its targets
 // for that moment.
 proof fn future_is_kept<State: Key + Copy + Owned, Property: Key + Copy + Owned>(
   before: Control<State, Property>,
   after: Control<State, Property>,
 ) {
-  require identical(after.design, before.design), after.presences == before.presences
+  require identical(after.design, before.design), after.has_same_waits_and_holds(before)
   require before.now <= after.now
   require every position in 0..after.tracks.size {
     identical(after.track_at(position, after.now), before.track_at(position, after.now))
@@ -51,7 +63,7 @@ proof fn agree_at<State: Key + Copy + Owned, Property: Key + Copy + Owned>(
   position: Int,
   time: Duration,
 ) {
-  require identical(after.design, before.design), after.presences == before.presences
+  require identical(after.design, before.design), after.has_same_waits_and_holds(before)
   require 0 <= position < after.tracks.size, before.now <= after.now
   require identical(after.track_at(position, after.now), before.track_at(position, after.now))
   decreases time.micros() - after.now.micros()
@@ -60,6 +72,7 @@ proof fn agree_at<State: Key + Copy + Owned, Property: Key + Copy + Owned>(
     identical(after.track_at(position, time), before.track_at(position, time))
   }
 
+  are_active_together(before, after)
   if after.now < time { agree_at(before, after, position, time - 1us) }
 }
 

@@ -6,10 +6,6 @@ spec fn Control.active_at(self, time: Duration) -> [Bool] {
   @presences.map(presence => presence.is_active_at(time))
 }
 
-spec fn Presence.is_active_at(self, time: Duration) -> Bool {
-  if @is_met { @waits_until <= time } else { time < @held_until }
-}
-
 internal spec fn Control.is_active_at(self, layer: Int, time: Duration) -> Bool {
   @presences.get(layer) is some(presence) and presence.is_active_at(time)
 }
@@ -17,34 +13,87 @@ internal spec fn Control.is_active_at(self, layer: Int, time: Duration) -> Bool 
 // Whether a layer is past its wait, or would be if its condition returned now.
 internal spec fn Control.skips_wait(self, layer: Int) -> Bool {
   presence = @presences.get(layer) else return false
-  if presence.is_met or @just_ended[layer] {
-    presence.waits_until <= @now
-  } else {
-    @now < presence.held_until
+  if presence.wait_end() is some(time) { time <= @now } else { @now < presence.hold_end() }
+}
+
+// This state is as it was set, if some layer names it, and the others are as they were. Their order
+// depends on nothing but the changes, so earlier frames leave no trace in it.
+spec fn Control.has_switched(
+  self,
+  state: State,
+  is_on: Bool,
+  before: Control<State, Property>,
+) -> Bool {
+  was_on = before.states_on.has(state)
+
+  @states_on.has(state) == (if @design.names(state) { is_on } else { was_on })
+    and (every other: State {
+      other == state or @states_on.has(other) == before.states_on.has(other)
+    })
+    and @states_on == match (@states_on.has(state), was_on) {
+      (true, false) => before.states_on + [state]
+      (false, true) => before.states_on.filter(other => other != state)
+      else => before.states_on
+    }
+}
+
+// Each layer has taken the step that a change to this state calls for, and no other. The claims in
+// presences.stet say what those steps do to a wait and a hold.
+spec fn Control.has_told_each_layer(self, state: State, before: Control<State, Property>) -> Bool {
+  @presences.size == before.presences.size and every i, layer in @design.layers {
+    found = if before.now < @now {
+      before.presences[i].after_instant()
+    } else {
+      before.presences[i]
+    }
+
+    @presences[i]
+      == if layer.is_met_by(@states_on) {
+        found.after_meeting(layer.state == state, layer.wait, layer.hold, @now)
+      } else {
+        found.after_ending(layer.state == state, layer.hold, @now)
+      }
   }
 }
 
-// Whether a layer's condition has just come to be met, after a break.
-spec fn Control.is_met_afresh(self, layer: Int, before: Control<State, Property>) -> Bool {
-  @presences[layer].is_met
-    and not before.presences[layer].is_met
-    and (before.now < @now or not before.just_ended[layer])
+// No change cuts a hold short. Before the layer is active, a release may bring the whole hold
+// forward, and only another state can drop it.
+spec fn Control.cuts_no_hold_short(self, state: State, before: Control<State, Property>) -> Bool {
+  @presences.size == before.presences.size and every i, layer in @design.layers {
+    @presences[i].hold_end() >= before.presences[i].hold_end()
+      or (not before.is_active_at(i, @now)
+        and (layer.state != state or @presences[i].hold_end() == @now + layer.hold))
+  }
 }
 
-// Whether this is a layer's own state, which has just been turned on and met its condition.
-spec fn Control.is_pressed(
+// A block that comes on, or a need that goes off, never makes a layer active, now or later.
+spec fn Control.activates_no_blocked_layer(
   self,
-  layer: Int,
   state: State,
+  is_on: Bool,
   before: Control<State, Property>,
 ) -> Bool {
-  @design.layers[layer].state == state
-    and not before.states_on.has(state)
-    and @design.layers[layer].is_met_by(@states_on)
+  every i, layer in @design.layers {
+    if (if is_on { layer.blocked_by } else { layer.needs }).has(state)
+        and not before.is_active_at(i, @now) {
+      every time: Duration {
+        if @now <= time { not @is_active_at(i, time) }
+      }
+    }
+  }
 }
 
-spec fn Control.still_defers(self, layer: Int, before: Control<State, Property>) -> Bool {
-  before.presences[layer].defers_hold and not @is_met_afresh(layer, before)
+// No wait or hold has moved, but each condition that had just ended has now had its break.
+spec fn Control.has_ended_instant_of(self, before: Control<State, Property>) -> Bool {
+  @presences.size == before.presences.size
+    and every i, presence in @presences { presence == before.presences[i].after_instant() }
+}
+
+// The two have the same waits and holds, though only one may have ended its instant.
+spec fn Control.has_same_waits_and_holds(self, other: Control<State, Property>) -> Bool {
+  @presences.size == other.presences.size and every i, presence in @presences {
+    presence.after_instant() == other.presences[i].after_instant()
+  }
 }
 
 spec fn Control.is_on_course(self) -> Bool {
@@ -109,9 +158,7 @@ spec fn Track.suits<State: Key + Copy + Owned, Property: Key + Copy + Owned>(
 // microseconds, since a sum of Durations is clamped.
 internal spec fn Control.is_due_to_settle(self, quiet: Duration, time: Duration) -> Bool {
   @now <= quiet <= time
-    and (every presence in @presences {
-      (if presence.is_met { presence.waits_until } else { presence.held_until }) <= quiet
-    })
+    and (every presence in @presences { presence.comes_or_goes_at() <= quiet })
     and every layer in @design.layers {
       quiet.micros() + layer.longer_timing().micros() <= time.micros()
     }
@@ -126,7 +173,7 @@ spec fn Control.has_arrived_from(self, before: Control<State, Property>) -> Bool
 // From now on, the two would show the same if no state were set.
 internal spec fn Control.has_same_future(self, before: Control<State, Property>) -> Bool {
   identical(@design, before.design)
-    and @presences == before.presences
+    and @has_same_waits_and_holds(before)
     and before.now <= @now
     and every position in 0..@tracks.size {
       every time: Duration {
@@ -143,11 +190,10 @@ internal spec fn Control.differs_only_in_idle_layers(
   other: Control<State, Property>,
 ) -> Bool {
   @presences.size == other.presences.size and every i, presence in @presences {
-    presence == other.presences[i] or (presence.is_idle(@now) and other.presences[i].is_idle(@now))
+    presence.after_instant() == other.presences[i].after_instant()
+      or (presence.is_idle(@now) and other.presences[i].is_idle(@now))
   }
 }
-
-spec fn Presence.is_idle(self, time: Duration) -> Bool { not @is_met and @held_until <= time }
 
 // No value has jumped, either now or at any time since, such as when a hold ended.
 spec fn Control.continues_from(self, before: Control<State, Property>) -> Bool {
@@ -172,11 +218,13 @@ internal spec fn Control.projected(self, position: Int, time: Duration) -> Value
 }
 
 internal spec fn Control.lets_go_at(self, layer: Int, time: Duration) -> Bool {
-  @presences.get(layer) is some(presence) and not presence.is_met and presence.held_until == time
+  @presences.get(layer) is some(presence)
+    and presence is not :met(_)
+    and presence.hold_end() == time
 }
 
 internal spec fn Control.ends_wait_at(self, layer: Int, time: Duration) -> Bool {
-  @presences.get(layer) is some(presence) and presence.is_met and presence.waits_until == time
+  @presences.get(layer) is some(presence) and presence is :met(_) and presence.wait_end() == time
 }
 
 // A property's transition is untouched if no other target has applied to it at any time since.
