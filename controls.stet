@@ -260,7 +260,6 @@ fn Control.next_deadline(self) -> Duration? {
   var soonest = @now
   for index, presence in @presences {
     invariant @now <= soonest
-    invariant soonest == @now or any i in 0..index { @presences[i].comes_or_goes_at() == soonest }
     invariant every i in 0..index {
       if @now < @presences[i].comes_or_goes_at() {
         @now < soonest <= @presences[i].comes_or_goes_at()

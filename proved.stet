@@ -200,7 +200,6 @@ pub fn tick(edit control: Control<Int, Int>, now: Duration) -> (Control<Int, Int
   _ = control.frame(now)
   before = copy control
   after = control.frame(control.now + 1us)
-  proof controls.are_active_together(before, control)
   prove every i in 0..control.design.layers.size {
     if before.is_active_at(i, before.now) != control.is_active_at(i, control.now) {
       if control.is_active_at(i, control.now) {

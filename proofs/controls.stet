@@ -23,7 +23,7 @@ proof fn stays_between_deadlines<State: Key + Copy + Owned, Property: Key + Copy
 }
 
 // Whether an instant has ended makes no difference to which layers are active.
-internal proof fn are_active_together<State: Key + Copy + Owned, Property: Key + Copy + Owned>(
+proof fn are_active_together<State: Key + Copy + Owned, Property: Key + Copy + Owned>(
   before: Control<State, Property>,
   after: Control<State, Property>,
 ) {
